@@ -1,0 +1,13 @@
+# Notes
+
+## Open questions
+- **What should an elapsed fraction outside 0 to 1 give?** SPEC.md doesn't say. Here an animation waits at its beginning until 0, and stays on its end after 1, since a last frame seldom falls exactly on time. CSS would extend the curve in a straight line instead.
+- **What should a fraction that isn't a number give?** Here the whole batch is refused, and the failure says which animation it was. A toolkit gets one from 0 / 0, when an animation has no duration.
+
+## Rules that must always hold
+1. An animation moves exactly as it would alone. Its answer is the plain version's, bit for bit, wherever it is in a batch and whatever is beside it.
+2. Every animation starts exactly at its beginning, and lands exactly on its end.
+3. A curve with a handle outside the animation's time span is refused, so time never doubles back. No curve is refused for overshooting.
+4. An animation follows the curve that its designer drew, overshoot included.
+5. Nothing is ever moved to infinity or to NaN, and nothing overshoots unless one of its handles does.
+6. Twenty thousand animations over several hundred frames finish in seconds, and no curve takes longer than another.
