@@ -1,0 +1,48 @@
+// The plain version, which works on one curve at a time. It defines every answer, and the vector
+// code is checked against it, so the two share no arithmetic.
+
+import ./easing { Curve }
+
+// The middle of the last bracket is a multiple of 2^-24, and an F32 holds each of those from 0 to 1
+// exactly. With one more step it would have to be rounded.
+const steps = 23
+
+// Returns how far an animation has moved once the given fraction of its time has elapsed.
+pub fn progress(curve: Curve, elapsed: F32) -> F32 {
+  if elapsed <= 0.0 { return 0.0 }
+  if elapsed >= 1.0 { return 1.0 }
+  y_at(curve, parameter_at(curve, elapsed))
+}
+
+// Finds where on the curve a time falls, as a parameter t that runs from 0 to 1 along it. The
+// bracket starts at `low`, and each step keeps the half of it that holds the time.
+fn parameter_at(curve: Curve, elapsed: F32) -> F32 {
+  var low: F32 = 0.0, half_width: F32 = 0.5
+  for _ in 0..steps {
+    middle = low + half_width
+    if x_at(curve, middle) < elapsed { low = middle }
+    half_width *= 0.5
+  }
+
+  low + half_width
+}
+
+// Every step calls this, so it takes the cheapest form, a t^3 + b t^2 + c t.
+fn x_at(curve: Curve, t: F32) -> F32 {
+  gap = 3.0 * (curve.x2 - curve.x1)
+  c = 3.0 * curve.x1
+  b = gap - c
+  a = 1.0 - gap
+  ((a * t + b) * t + c) * t
+}
+
+// De Casteljau's form only ever blends two heights. So unlike x_at's, it can't overflow on a tall
+// handle, or round past 1 on a curve that doesn't overshoot.
+fn y_at(curve: Curve, t: F32) -> F32 {
+  early = t * curve.y1
+  middle = blend(curve.y1, curve.y2, t)
+  late = blend(curve.y2, 1.0, t)
+  blend(blend(early, middle, t), blend(middle, late, t), t)
+}
+
+fn blend(from: F32, to: F32, t: F32) -> F32 { (1.0 - t) * from + t * to }
