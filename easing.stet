@@ -2,6 +2,9 @@
 
 pub module
 
+import ./plain
+import ./vector
+
 // A cubic Bézier curve from (0, 0) to (1, 1), with handles at (x1, y1) and (x2, y2), as in CSS's
 // `cubic-bezier`. x is the fraction of the time that has elapsed, and y is how far the animation
 // has moved. With both handles inside the time span, x never falls along the curve, so each time
@@ -48,3 +51,31 @@ fn check_handle(handle: Handle, x: F32, y: F32) fails CurveError {
   if not x.is_finite() or not y.is_finite() { fail :not_finite(handle) }
   if x < 0.0 or x > 1.0 { fail :outside_time_span(handle) }
 }
+
+// The elapsed fraction at this index of a batch is NaN, as 0 / 0 gives for an animation that has no
+// duration.
+pub data NotANumber { index: Size }
+
+NotANumber is Shown {
+  fn text(self) -> Text { "the elapsed fraction at index {@index} isn't a number" }
+}
+
+// Sets `progress[i]` to how far an animation along `curves[i]` has moved, once the fraction
+// `elapsed[i]` of its time has passed. That's exactly 0 if the fraction is 0 or less, and exactly 1
+// if it's 1 or more. If a fraction is NaN, this names the first such and leaves `progress` alone.
+pub fn evaluate(curves: [Curve], elapsed: [F32], edit progress: [F32]) fails NotANumber {
+  require elapsed.size == curves.size, progress.size == curves.size
+
+  claim fails == elapsed.any(fraction => fraction.is_nan())
+  claim if fails { identical(progress, old progress) }
+  tested claim if succeeds {
+    every i in 0..curves.size {
+      identical(progress[i], plain.progress(curves[i], elapsed[i]))
+    }
+  }
+
+  if find_nan(elapsed) is some(index) { fail NotANumber { index } }
+  vector.evaluate(curves, elapsed, edit progress)
+}
+
+simd fn find_nan(fractions: [F32]) -> Size? { fractions.find_where(fraction => fraction.is_nan()) }

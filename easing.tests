@@ -1,3 +1,6 @@
+import random
+import ./test/samples
+
 test "handles may sit on the edges of the time span, and at any height" {
   x1: F32 = each(-0.0, 0.0, 0.5, 1.0)
   x2: F32 = each(0.0, 1.0)
@@ -24,4 +27,51 @@ test "a refusal says which handle is wrong, and how" {
   expect "{CurveError.not_finite(:first)}" == "the first handle isn't at a finite position"
   expect "{CurveError.outside_time_span(:second)}"
     == "the second handle's x is outside the time span, 0 to 1"
+}
+
+fn progress_of(curves: [Curve], elapsed: [F32]) -> List<F32> {
+  var progress = List.filled(curves.size, F32.nan())
+  evaluate(curves, elapsed, edit progress)
+  progress
+}
+
+test "each animation in a batch follows its own curve" {
+  ease = Curve.new(0.25, 0.1, 0.25, 1.0)
+  bouncy = Curve.new(1.0 / 3.0, -1.0, 2.0 / 3.0, 2.0)
+  progress = progress_of([ease, bouncy, bouncy], [0.5, 0.25, 0.75])
+  for i, expected in [F32(0.802403), -0.125, 1.125] { expect progress[i].is_near(expected, 1e-6) }
+}
+
+expect progress_of([], []).is_empty()
+
+test "every animation starts exactly at 0 and lands exactly on 1" (seed: u32) {
+  var rng = random.new(seed)
+  curves = List.filled_by(200, _ => samples.curve(edit rng))
+  expect progress_of(curves, [0.0; 200]).all(answer => answer.bits() == 0)
+  expect progress_of(curves, [1.0; 200]).all(answer => answer == 1.0)
+}
+
+test "an animation moves the same alone as in any part of a batch" (seed: u32) {
+  var rng = random.new(seed)
+  curves = List.filled_by(400, _ => samples.curve(edit rng))
+  elapsed = List.filled_by(400, _ => samples.elapsed(edit rng))
+  together = progress_of(curves, elapsed)
+  at = rng.below(400)
+  expect progress_of([curves[at]], [elapsed[at]]) == [together[at]]
+  expect progress_of(curves[at..], elapsed[at..]) == together[at..]
+}
+
+test "a fraction that isn't a number is named, and nothing is written" {
+  index = each(0, 191, 192, 399)
+  curves = List.filled(400, Curve.new(0.0, 0.0, 1.0, 1.0))
+  var elapsed = List.filled(400, F32(0.5)), progress = List.filled(400, F32(7))
+  elapsed[index] = F32.nan()
+  elapsed[399] = F32.nan()
+  evaluate(curves, elapsed, edit progress) catch e {
+    expect "{e}" == "the elapsed fraction at index {index} isn't a number"
+    expect progress.all(answer => answer == 7.0)
+    return
+  }
+
+  expect false
 }
