@@ -52,6 +52,14 @@ fn check_handle(handle: Handle, x: F32, y: F32) fails CurveError {
   if x < 0.0 or x > 1.0 { fail :outside_time_span(handle) }
 }
 
+// Returns how far one animation has moved, by the plain version. `evaluate` gives the same answer,
+// and is faster for more than a handful.
+pub fn Curve.progress(self, elapsed: F32) -> F32 {
+  require not elapsed.is_nan()
+
+  plain.progress(self, elapsed)
+}
+
 // The elapsed fraction at this index of a batch is NaN, as 0 / 0 gives for an animation that has no
 // duration.
 pub data NotANumber { index: Size }
@@ -69,9 +77,7 @@ pub fn evaluate(curves: [Curve], elapsed: [F32], edit progress: [F32]) fails Not
   claim fails == elapsed.any(fraction => fraction.is_nan())
   claim if fails { identical(progress, old progress) }
   tested claim if succeeds {
-    every i in 0..curves.size {
-      identical(progress[i], plain.progress(curves[i], elapsed[i]))
-    }
+    every i in 0..curves.size { identical(progress[i], curves[i].progress(elapsed[i])) }
   }
 
   if find_nan(elapsed) is some(index) { fail NotANumber { index } }

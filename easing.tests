@@ -58,6 +58,7 @@ test "an animation moves the same alone as in any part of a batch" (seed: u32) {
   together = progress_of(curves, elapsed)
   at = rng.below(400)
   expect progress_of([curves[at]], [elapsed[at]]) == [together[at]]
+  expect curves[at].progress(elapsed[at]) == together[at]
   expect progress_of(curves[at..], elapsed[at..]) == together[at..]
 }
 

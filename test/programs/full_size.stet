@@ -1,0 +1,33 @@
+// Runs twenty thousand made-up animations over 600 frames, and compares every answer with the plain
+// version's. The other tests run vector code a lane at a time, and this runs the real instructions.
+
+import easing
+import random
+import ../samples
+
+const animation_count = 20_000
+const frame_count = 600
+
+fn main() -> u8 {
+  var rng = random.new(1)
+  curves = List.filled_by(animation_count, _ => samples.curve(edit rng))
+  var progress = List.filled(animation_count, F32.nan())
+  var taken = 0s
+  for frame in 0..frame_count {
+    elapsed = List.filled_by(animation_count, _ => samples.elapsed(edit rng))
+    start = Clock.monotonic()
+    easing.evaluate(curves, elapsed, edit progress)
+    taken += Clock.monotonic() - start
+
+    for i, answer in progress {
+      expected = curves[i].progress(elapsed[i])
+      if answer.bits() != expected.bits() or not answer.is_finite() {
+        Log.line("frame {frame}, animation {i}: got {answer}, and the plain version {expected}")
+        return 1
+      }
+    }
+  }
+
+  Console.print("every answer is the plain version's, and evaluating them took {taken}")
+  if taken < 5s { 0 } else { 1 }
+}
