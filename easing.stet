@@ -57,6 +57,11 @@ fn check_handle(handle: Handle, x: F32, y: F32) fails CurveError {
 pub fn Curve.progress(self, elapsed: F32) -> F32 {
   require not elapsed.is_nan()
 
+  claim if elapsed <= 0.0 { result == 0.0 }
+  claim if elapsed >= 1.0 { result == 1.0 }
+  tested claim result.is_finite()
+  tested claim if 0.0 <= @y1 <= 1.0 and 0.0 <= @y2 <= 1.0 { 0.0 <= result <= 1.0 }
+
   plain.progress(self, elapsed)
 }
 
@@ -74,6 +79,8 @@ NotANumber is Shown {
 pub fn evaluate(curves: [Curve], elapsed: [F32], edit progress: [F32]) fails NotANumber {
   require elapsed.size == curves.size, progress.size == curves.size
 
+  claim never panics
+  claim never allocates
   claim fails == elapsed.any(fraction => fraction.is_nan())
   claim if fails { identical(progress, old progress) }
   tested claim if succeeds {
