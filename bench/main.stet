@@ -1,0 +1,61 @@
+// Times a toolkit's frame loop, with the 600 frames repeated until a run takes seconds.
+//
+//     stet build bench/main.stet -o tmp/bench && tmp/bench LOAD ANIMATIONS REPEATS
+
+import easing { Curve }
+import random
+
+const frame_count = 600
+
+// Delays and durations count frames. `typical` has about three quarters of its animations moving
+// in a frame, `busy` has all of them, and `quiet` has a twentieth.
+table Load | max_delay: Int | min_duration: Int | max_duration: Int {
+  typical  | 120            | 360               | 540
+  busy     | 0              | 600               | 900
+  quiet    | 570            | 15                | 45
+}
+
+fn main() -> u8 {
+  [load_name, animations, repeats] = Env.args() else return usage()
+  load = Load.from_name(load_name.utf8_lossy()) else return usage()
+  animation_count = Size.of(animations.to_int() else -1) else return usage()
+  repeat_count = repeats.to_int() else return usage()
+  if animation_count == 0 or repeat_count <= 0 { return usage() }
+  play(load, animation_count, repeat_count)
+  0
+}
+
+fn usage() -> u8 {
+  Log.line("usage: bench typical|busy|quiet ANIMATIONS REPEATS")
+  2
+}
+
+fn play(load: Load, count: Size, repeats: Int) {
+  var rng = random.new(1)
+  curves = List.filled_by(count, _ => {
+    (x1, x2) = rng.float32_pair()
+    (y1, y2) = rng.float32_pair()
+    Curve.new(x1, 2.0 * y1 - 0.5, x2, 2.0 * y2 - 0.5)
+  })
+
+  delays = List.filled_by(count, _ => F32(rng.between(0, load.max_delay)))
+  durations = List.filled_by(count, _ => F32(rng.between(load.min_duration, load.max_duration)))
+
+  var elapsed = List.filled(count, F32(0)), progress = List.filled(count, F32(0))
+  var checksum: u32 = 0, evaluating = 0s
+  start = Clock.monotonic()
+  for _ in 0..repeats {
+    for frame in 0..frame_count {
+      for i in 0..count { elapsed[i] = (F32(frame) - delays[i]) / durations[i] }
+      called = Clock.monotonic()
+      easing.evaluate(curves, elapsed, edit progress)
+      evaluating += Clock.monotonic() - called
+
+      // A toolkit reads every answer, to draw it.
+      for moved in progress { checksum +%= moved.bits() }
+    }
+  }
+
+  Log.line("took {Clock.monotonic() - start}, of which evaluate took {evaluating}")
+  Console.print("checksum {checksum}")
+}
