@@ -7,12 +7,13 @@ import random
 
 const frame_count = 600
 
-// Delays and durations count frames. `typical` has about three quarters of its animations moving
-// in a frame, `busy` has all of them, and `quiet` has a twentieth.
-table Load | max_delay: Int | min_duration: Int | max_duration: Int {
-  typical  | 120            | 360               | 540
-  busy     | 0              | 600               | 900
-  quiet    | 570            | 15                | 45
+// Delays and durations count frames. In `typical`, the share that's moving rises and falls, and is
+// about 70% in the median frame. `steady` stays near 75%, `busy` at 100% and `quiet` near 5%.
+table Load | min_delay: Int | max_delay: Int | min_duration: Int | max_duration: Int {
+  typical  | 0              | 200            | 200               | 600
+  steady   | -6000          | 1200           | 3000              | 9000
+  busy     | 0              | 0              | 600               | 900
+  quiet    | 0              | 570            | 15                | 45
 }
 
 fn main() -> u8 {
@@ -26,7 +27,7 @@ fn main() -> u8 {
 }
 
 fn usage() -> u8 {
-  Log.line("usage: bench typical|busy|quiet ANIMATIONS REPEATS")
+  Log.line("usage: bench typical|steady|busy|quiet ANIMATIONS REPEATS")
   2
 }
 
@@ -38,7 +39,7 @@ fn play(load: Load, count: Size, repeats: Int) {
     Curve.new(x1, 2.0 * y1 - 0.5, x2, 2.0 * y2 - 0.5)
   })
 
-  delays = List.filled_by(count, _ => F32(rng.between(0, load.max_delay)))
+  delays = List.filled_by(count, _ => F32(rng.between(load.min_delay, load.max_delay)))
   durations = List.filled_by(count, _ => F32(rng.between(load.min_duration, load.max_duration)))
 
   var elapsed = List.filled(count, F32(0)), progress = List.filled(count, F32(0))
