@@ -81,8 +81,8 @@ pub fn evaluate(curves: [Curve], elapsed: [F32], edit progress: [F32]) fails Not
 
   claim never panics
   claim never allocates
-  claim fails == elapsed.any(fraction => fraction.is_nan())
-  claim if fails { identical(progress, old progress) }
+  tested claim fails == elapsed.any(fraction => fraction.is_nan())
+  tested claim if fails { identical(progress, old progress) }
   tested claim if succeeds {
     every i in 0..curves.size { identical(progress[i], curves[i].progress(elapsed[i])) }
   }

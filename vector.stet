@@ -15,10 +15,22 @@ const rows = 12
 
 pub const block_size = rows * lanes
 
+// A core takes this many animations at a time, which is a few microseconds' work.
+const part_size = 2560
+
 type Block = [[F32; lanes]; rows]
 
 // Sets each item of `progress` to how far that animation has moved.
 pub fn evaluate(curves: [Curve], elapsed: [F32], edit progress: [F32]) {
+  require elapsed.size == curves.size, progress.size == curves.size
+
+  progress.parallel_chunks(part_size, (at, edit part) => {
+    end = at + part.size
+    evaluate_part(curves[at..end], elapsed[at..end], edit part)
+  })
+}
+
+fn evaluate_part(curves: [Curve], elapsed: [F32], edit progress: [F32]) {
   require elapsed.size == curves.size, progress.size == curves.size
 
   var at: Size = 0

@@ -21,3 +21,8 @@ test "a batch of any size gets the plain version's answers" {
 test "generated batches get the plain version's answers" (size: u8, seed: u32) {
   expect_plain_answers(4 * Int(size), seed)
 }
+
+test "a batch of several parts gets the plain version's answers" {
+  size = each(1, 2) * part_size + each(-1, 0, 1)
+  expect_plain_answers(size, size)
+}
