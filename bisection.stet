@@ -46,17 +46,18 @@ pub type Block {
   pub readonly heights: Column,
 }
 
-type Column = [F32; block_size]
+// The spare row lets a whole row be put or read at any lane of the block.
+type Column = [F32; block_size + lanes]
 
 pub inline fn Block.new() -> Block {
   Block { x1: blank(), y1: blank(), x2: blank(), y2: blank(), elapsed: blank(), heights: blank() }
 }
 
-inline fn blank() -> Column { [0.0; block_size] }
+inline fn blank() -> Column { [0.0; block_size + lanes] }
 
 // Puts a row of animations in the lanes from `at` on.
 pub inline fn Block.put(edit self, at: Size, row: Animations) {
-  require at + lanes <= block_size
+  require at <= block_size
 
   for lane in 0..lanes {
     @x1[at + lane] = row.x1[lane]

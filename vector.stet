@@ -1,10 +1,14 @@
 // Divides a batch into parts for the cores, and each part into blocks for the vector bisection.
 
-import ./bisection { Block, block_size }
+import ./bisection { Block, block_size, lanes }
 import ./easing { Curve }
+import ./packing { Span }
 
 // A core takes this many animations at a time, which is a few microseconds' work.
 const part_size = 10 * block_size
+
+// Packing a block costs about as much as bisecting two rows, so it has to save at least three.
+const min_packed_size = block_size + 3 * lanes
 
 // Sets each item of `progress` to how far that animation has moved.
 pub fn evaluate(curves: [Curve], elapsed: [F32], edit progress: [F32]) {
@@ -19,11 +23,25 @@ pub fn evaluate(curves: [Curve], elapsed: [F32], edit progress: [F32]) {
 simd fn evaluate_part(curves: [Curve], elapsed: [F32], edit progress: [F32]) {
   require elapsed.size == curves.size, progress.size == curves.size
 
-  var block = Block.new()
-  for at in 0..curves.size by block_size {
-    end = min(at + block_size, curves.size)
-    block.load(curves[at..end], elapsed[at..end])
-    block.solve(end - at)
-    block.unload(elapsed[at..end], edit progress[at..end])
+  var block = Block.new(), span = Span.new(), at: Size = 0
+  while at < curves.size {
+    span.measure(elapsed[at..])
+    packs = span.size() >= min_packed_size
+    end = if packs { at + span.size() } else { min(at + block_size, curves.size) }
+    if packs {
+      span.pack(curves[at..end], elapsed[at..end], edit block)
+    } else {
+      block.load(curves[at..end], elapsed[at..end])
+    }
+
+    // Both ways share one call, since each call would get its own copy of a lot of code.
+    block.solve(if packs { span.moving_count } else { end - at })
+    if packs {
+      span.unpack(block, elapsed[at..end], edit progress[at..end])
+    } else {
+      block.unload(elapsed[at..end], edit progress[at..end])
+    }
+
+    at = end
   }
 }

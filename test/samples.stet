@@ -18,6 +18,15 @@ pub fn elapsed(edit rng: Rng) -> F32 {
   if rng.chance(0.05) { outside[rng.below(outside.size)] } else { fraction(edit rng) }
 }
 
+// The elapsed fraction of an animation that has this chance of being on the move.
+pub fn elapsed_with_chance(edit rng: Rng, moving_chance: F64) -> F32 {
+  is_moving = rng.chance(moving_chance)
+  loop {
+    drawn = elapsed(edit rng)
+    if (0.0 < drawn < 1.0) == is_moving { return drawn }
+  }
+}
+
 // A number from 0 to 1.
 pub fn fraction(edit rng: Rng) -> F32 {
   tiny = F32(rng.float().ldexp(-rng.below(30)))

@@ -14,7 +14,9 @@ fn main() -> u8 {
   var progress = List.filled(animation_count, F32.nan())
   var taken = 0s
   for frame in 0..frame_count {
-    elapsed = List.filled_by(animation_count, _ => samples.elapsed(edit rng))
+    // The share that's moving decides how blocks are filled, so it goes from none to all.
+    moving_chance = F64(frame) / F64(frame_count - 1)
+    elapsed = curves.map(_ => samples.elapsed_with_chance(edit rng, moving_chance))
     start = Clock.monotonic()
     easing.evaluate(curves, elapsed, edit progress)
     taken += Clock.monotonic() - start

@@ -1,0 +1,141 @@
+// Fills a block with only the animations that are moving, and returns their answers to their own
+// places. Those that are waiting or have landed need no bisection, as in the plain version.
+
+import masks
+import ./bisection { Animations, Block, Row, block_size, lanes, with_exact_ends }
+import ./easing { Curve }
+
+// A span ends here even if its block isn't full, which keeps its scratch space small.
+const max_rows = 64
+
+// Some whole rows from the front of a batch, whose moving animations all fit in one block.
+pub type Span {
+  pub readonly rows: Int where 0 <= it <= max_rows,
+  pub readonly moving_count: LaneCount,
+
+  // Each row has a bit for each of its lanes that's moving.
+  moving: [u16; max_rows],
+
+  // The lane of the block at which each row's moving animations begin.
+  starts: [LaneCount; max_rows],
+
+  // Each row has two shuffles. One brings its moving lanes to the front, and one takes them back.
+  packing: [u8; max_rows * lanes],
+  unpacking: [u8; max_rows * lanes],
+}
+
+type LaneCount = Int where 0 <= it <= block_size
+
+// For each mask of eight lanes, byte k says which lane is the kth of those that are set.
+const set_lanes: List<u64> = List.filled_by(256, mask => {
+  var word: u64 = 0
+  for lane in reverse 0..8 {
+    if (mask >> lane) & 1 == 1 { word = (word << 8) | u64(lane) }
+  }
+
+  word
+})
+
+// For each mask of eight lanes, byte k says how many are set before lane k.
+const counts_before: List<u64> = List.filled_by(256, mask => {
+  var word: u64 = 0
+  for lane in 0..8 {
+    word |= u64(u8(mask % (1 << lane)).count_ones()) << (8 * lane)
+  }
+
+  word
+})
+
+const one_in_each_byte: u64 = 0x0101_0101_0101_0101
+
+pub inline fn Span.new() -> Span {
+  Span {
+    rows: 0,
+    moving_count: 0,
+    moving: [0; max_rows],
+    starts: [0; max_rows],
+    packing: [0; max_rows * lanes],
+    unpacking: [0; max_rows * lanes],
+  }
+}
+
+pub inline fn Span.size(self) -> Size { @rows * lanes }
+
+// Makes this the longest span that these fractions begin with.
+pub inline fn Span.measure(edit self, elapsed: [F32]) {
+  limit = min(max_rows, elapsed.size / lanes)
+  var rows = 0, count = 0
+  while rows < limit {
+    at = rows * lanes
+    mask = masks.bitmask_x16(lane => (elapsed[at + lane] > 0.0) & (elapsed[at + lane] < 1.0))
+    if count + mask.count_ones() > block_size { break }
+    @moving[rows] = mask
+    @starts[rows] = count
+    count += mask.count_ones()
+    rows += 1
+  }
+
+  (@rows, @moving_count) = (rows, count)
+}
+
+// Puts the span's moving animations in the block's first lanes, in order.
+pub inline fn Span.pack(edit self, curves: [Curve], elapsed: [F32], edit block: Block) {
+  require @size() <= curves.size, @size() <= elapsed.size
+
+  @make_shuffles()
+
+  // A whole row is put each time, and the next one overwrites the lanes that weren't wanted.
+  for row in 0..@rows {
+    all = Animations.at(curves, elapsed, row * lanes)
+    order = @packing.chunk(row, lanes)
+    moving = Animations {
+      x1: shuffled(all.x1, order),
+      y1: shuffled(all.y1, order),
+      x2: shuffled(all.x2, order),
+      y2: shuffled(all.y2, order),
+      elapsed: shuffled(all.elapsed, order),
+    }
+
+    block.put(@starts[row], moving)
+  }
+}
+
+// Writes the answers of the whole span, once its block has been solved.
+pub inline fn Span.unpack(self, block: Block, elapsed: [F32], edit progress: [F32]) {
+  require @size() <= elapsed.size, @size() <= progress.size
+
+  for row in 0..@rows {
+    start = @starts[row]
+    var packed = [F32(0); lanes]
+    for lane in 0..lanes { packed[lane] = block.heights[start + lane] }
+    heights = shuffled(packed, @unpacking.chunk(row, lanes))
+    for lane in 0..lanes {
+      at = row * lanes + lane
+      progress[at] = with_exact_ends(elapsed[at], heights[lane])
+    }
+  }
+}
+
+// Each shuffle is joined from two halves, since tables for whole rows would take 2 MB. This has a
+// loop of its own because a vector is slow to read just after its halves were written.
+inline fn Span.make_shuffles(edit self) {
+  for row in 0..@rows {
+    at = row * lanes
+    low = u8(@moving[row] & 0xff)
+    high = u8(@moving[row] >> 8)
+    low_count = low.count_ones()
+    @packing.store_le64(at, set_lanes[low])
+    @packing.store_le64(at + low_count, set_lanes[high] | (8 * one_in_each_byte))
+    @unpacking.store_le64(at, counts_before[low])
+    @unpacking.store_le64(at + 8, counts_before[high] + u64(low_count) * one_in_each_byte)
+  }
+}
+
+// Like the processor's own shuffle, this reads only the low four bits of each lane's number.
+inline fn shuffled(row: Row, order: [u8]) -> Row {
+  require order.size == lanes
+
+  var moved = [F32(0); lanes]
+  for lane in 0..lanes { moved[lane] = row[Int(u32(order[lane]) & 15)] }
+  moved
+}
