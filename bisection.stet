@@ -5,6 +5,8 @@ import ./easing { Curve }
 
 const steps = 23
 
+pub type Step = Int where 0 <= it < steps
+
 // A row fills one AVX-512 vector, or two of AVX2's.
 pub const lanes = 16
 
@@ -90,23 +92,24 @@ pub inline fn Block.unload(self, elapsed: [F32], edit progress: [F32]) {
   for i in 0..elapsed.size { progress[i] = with_exact_ends(elapsed[i], @heights[i]) }
 }
 
-// Finds the curve's height at the elapsed time, for at least the first `count` lanes.
-pub inline fn Block.solve(edit self, count: Size) {
+// Finds the curve's height at the elapsed time, for at least the first `count` lanes. Memory is
+// idle while that goes on, so each step calls `prefetch` with its number.
+pub inline fn Block.solve(edit self, count: Size, prefetch: fn(Step)) {
   require count <= block_size
 
   if count > 12 * lanes {
-    solve_rows<block_rows>(edit self)
+    solve_rows<block_rows>(edit self, prefetch)
   } else if count > 8 * lanes {
-    solve_rows<12>(edit self)
+    solve_rows<12>(edit self, prefetch)
   } else if count > 2 * lanes {
-    solve_rows<8>(edit self)
+    solve_rows<8>(edit self, prefetch)
   } else if count > 0 {
-    solve_rows<2>(edit self)
+    solve_rows<2>(edit self, prefetch)
   }
 }
 
 // The number of rows is fixed when the code is built, so that the brackets stay in registers.
-inline fn solve_rows<rows>(edit block: Block) {
+inline fn solve_rows<rows>(edit block: Block, prefetch: fn(Step)) {
   // A lane's x is a t^3 + b t^2 + c t.
   zeros = [[F32(0); lanes]; rows]
   var a = copy zeros, b = copy zeros, c = copy zeros
@@ -122,7 +125,8 @@ inline fn solve_rows<rows>(edit block: Block) {
 
   // All brackets halve together, so a lane only has to keep where its own begins.
   var low = copy zeros, half_width: F32 = 0.5
-  for _ in 0..steps {
+  for step in 0..steps {
+    prefetch(step)
     for row in 0..rows {
       for lane in 0..lanes {
         middle = low[row][lane] + half_width

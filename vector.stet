@@ -35,7 +35,14 @@ simd fn evaluate_part(curves: [Curve], elapsed: [F32], edit progress: [F32]) {
     }
 
     // Both ways share one call, since each call would get its own copy of a lot of code.
-    block.solve(if packs { span.moving_count } else { end - at })
+    block.solve(if packs { span.moving_count } else { end - at }, step => {
+      // This block's answers and the next one's input are often in another core's cache. A row of
+      // numbers is one cache line, and a row of curves is four.
+      progress.prefetch(at + step * lanes)
+      elapsed.prefetch(end + step * lanes)
+      for line in 0..4 { curves.prefetch(end + step * lanes + 4 * line) }
+    })
+
     if packs {
       span.unpack(block, elapsed[at..end], edit progress[at..end])
     } else {
