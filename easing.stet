@@ -2,6 +2,7 @@
 
 pub module
 
+import masks
 import ./plain
 import ./vector
 
@@ -91,4 +92,17 @@ pub fn evaluate(curves: [Curve], elapsed: [F32], edit progress: [F32]) fails Not
   vector.evaluate(curves, elapsed, edit progress)
 }
 
-simd fn find_nan(fractions: [F32]) -> Size? { fractions.find_where(fraction => fraction.is_nan()) }
+// The other cores wait for this, so it first looks at every row without stopping to ask where.
+simd fn find_nan(fractions: [F32]) -> Size? {
+  var nan_lanes: u16 = 0, at: Size = 0
+  while at + 32 <= fractions.size {
+    nan_lanes |= masks.bitmask_x16(lane => {
+      fractions[at + lane].is_nan() | fractions[at + 16 + lane].is_nan()
+    })
+
+    at += 32
+  }
+
+  if nan_lanes == 0 and not fractions[at..].any(fraction => fraction.is_nan()) { return none }
+  fractions.find_where(fraction => fraction.is_nan())
+}

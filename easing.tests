@@ -76,3 +76,15 @@ test "a fraction that isn't a number is named, and nothing is written" {
 
   expect false
 }
+
+test "a lone fraction that isn't a number is found wherever it is" {
+  at = each(0..150)
+  curves = List.filled(150, Curve.new(0.0, 0.0, 1.0, 1.0))
+  elapsed = List.filled_by(150, i => if i == at { F32.nan() } else { 0.5 })
+  _ = progress_of(curves, elapsed) catch e {
+    expect e.index == at
+    return
+  }
+
+  expect false
+}
