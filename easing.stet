@@ -92,7 +92,24 @@ pub fn evaluate(curves: [Curve], elapsed: [F32], edit progress: [F32]) fails Not
   vector.evaluate(curves, elapsed, edit progress)
 }
 
-// The other cores wait for this, so it first looks at every row without stopping to ask where.
+// Does what `evaluate` does, and shares a batch of some thousands among the idle cores. That may
+// start threads, so unlike `evaluate`, it may allocate.
+pub fn evaluate_in_parallel(curves: [Curve], elapsed: [F32], edit progress: [F32])
+    fails NotANumber {
+  require elapsed.size == curves.size, progress.size == curves.size
+
+  claim never panics
+  tested claim fails == elapsed.any(fraction => fraction.is_nan())
+  tested claim if fails { identical(progress, old progress) }
+  tested claim if succeeds {
+    every i in 0..curves.size { identical(progress[i], curves[i].progress(elapsed[i])) }
+  }
+
+  if find_nan(elapsed) is some(index) { fail NotANumber { index } }
+  vector.evaluate_in_parallel(curves, elapsed, edit progress)
+}
+
+// All other work waits for this, so it first looks at every row without stopping to ask where.
 simd fn find_nan(fractions: [F32]) -> Size? {
   var nan_lanes: u16 = 0, at: Size = 0
   while at + 32 <= fractions.size {

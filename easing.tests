@@ -88,3 +88,12 @@ test "a lone fraction that isn't a number is found wherever it is" {
 
   expect false
 }
+
+test "no part of a parallel batch is written if another has a fraction that isn't a number" {
+  curves = List.filled(6000, Curve.new(0.0, 0.0, 1.0, 1.0))
+  var elapsed = List.filled(6000, F32(0.5)), progress = List.filled(6000, F32(7))
+  elapsed[3000] = F32.nan()
+  elapsed[5999] = F32.nan()
+  expect evaluate_in_parallel(curves, elapsed, edit progress) fails NotANumber { index: 3000 }
+  expect progress.all(answer => answer == 7.0)
+}

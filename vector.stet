@@ -10,17 +10,17 @@ const part_size = 10 * block_size
 // Packing a block costs about as much as bisecting two rows, so it has to save at least three.
 const min_packed_size = block_size + 3 * lanes
 
-// Sets each item of `progress` to how far that animation has moved.
-pub fn evaluate(curves: [Curve], elapsed: [F32], edit progress: [F32]) {
+pub fn evaluate_in_parallel(curves: [Curve], elapsed: [F32], edit progress: [F32]) {
   require elapsed.size == curves.size, progress.size == curves.size
 
   progress.parallel_chunks(part_size, (at, edit part) => {
     end = at + part.size
-    evaluate_part(curves[at..end], elapsed[at..end], edit part)
+    evaluate(curves[at..end], elapsed[at..end], edit part)
   })
 }
 
-simd fn evaluate_part(curves: [Curve], elapsed: [F32], edit progress: [F32]) {
+// Sets each item of `progress` to how far that animation has moved.
+pub simd fn evaluate(curves: [Curve], elapsed: [F32], edit progress: [F32]) {
   require elapsed.size == curves.size, progress.size == curves.size
 
   var block = Block.new(), span = Span.new(), at: Size = 0

@@ -11,9 +11,12 @@ fn expect_plain_answers(size: Size, seed: Int) {
 
 fn expect_plain_answers_for(curves: [Curve], elapsed: [F32]) {
   var progress = List.filled(curves.size, F32.nan())
+  var in_parallel = copy progress
   evaluate(curves, elapsed, edit progress)
+  evaluate_in_parallel(curves, elapsed, edit in_parallel)
   for i, answer in progress {
     expect answer.bits() == plain.progress(curves[i], elapsed[i]).bits()
+    expect in_parallel[i].bits() == answer.bits()
   }
 }
 

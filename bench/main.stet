@@ -1,6 +1,6 @@
 // Times a toolkit's frame loop, with the 600 frames repeated until a run takes seconds.
 //
-//     stet build bench/main.stet -o tmp/bench && tmp/bench LOAD ANIMATIONS REPEATS
+//     stet build bench/main.stet -o tmp/bench && tmp/bench parallel typical 20000 100
 
 import easing { Curve }
 import random
@@ -16,22 +16,25 @@ table Load | min_delay: Int | max_delay: Int | min_duration: Int | max_duration:
   quiet    | 0              | 570            | 15                | 45
 }
 
+type Call = serial | parallel
+
 fn main() -> u8 {
-  [load_name, animations, repeats] = Env.args() else return usage()
+  [call_name, load_name, animations, repeats] = Env.args() else return usage()
+  call = Call.from_name(call_name.utf8_lossy()) else return usage()
   load = Load.from_name(load_name.utf8_lossy()) else return usage()
   animation_count = Size.of(animations.to_int() else -1) else return usage()
   repeat_count = repeats.to_int() else return usage()
   if animation_count == 0 or repeat_count <= 0 { return usage() }
-  play(load, animation_count, repeat_count)
+  play(call, load, animation_count, repeat_count)
   0
 }
 
 fn usage() -> u8 {
-  Log.line("usage: bench typical|steady|busy|quiet ANIMATIONS REPEATS")
+  Log.line("usage: bench serial|parallel typical|steady|busy|quiet ANIMATIONS REPEATS")
   2
 }
 
-fn play(load: Load, count: Size, repeats: Int) {
+fn play(call: Call, load: Load, count: Size, repeats: Int) {
   var rng = random.new(1)
   curves = List.filled_by(count, _ => {
     (x1, x2) = rng.float32_pair()
@@ -49,7 +52,11 @@ fn play(load: Load, count: Size, repeats: Int) {
     for frame in 0..frame_count {
       for i in 0..count { elapsed[i] = (F32(frame) - delays[i]) / durations[i] }
       called = Clock.monotonic()
-      easing.evaluate(curves, elapsed, edit progress)
+      match call {
+        :serial => easing.evaluate(curves, elapsed, edit progress)
+        :parallel => easing.evaluate_in_parallel(curves, elapsed, edit progress)
+      }
+
       evaluating += Clock.monotonic() - called
 
       // A toolkit reads every answer, to draw it.
