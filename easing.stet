@@ -82,8 +82,8 @@ pub fn evaluate(curves: [Curve], elapsed: [F32], edit progress: [F32]) fails Not
 
   claim never panics
   claim never allocates
-  tested claim fails == elapsed.any(fraction => fraction.is_nan())
-  tested claim if fails { identical(progress, old progress) }
+  claim fails == elapsed.any(fraction => fraction.is_nan())
+  claim if fails { identical(progress, old progress) }
   tested claim if succeeds {
     every i in 0..curves.size { identical(progress[i], curves[i].progress(elapsed[i])) }
   }
@@ -99,8 +99,8 @@ pub fn evaluate_in_parallel(curves: [Curve], elapsed: [F32], edit progress: [F32
   require elapsed.size == curves.size, progress.size == curves.size
 
   claim never panics
-  tested claim fails == elapsed.any(fraction => fraction.is_nan())
-  tested claim if fails { identical(progress, old progress) }
+  claim fails == elapsed.any(fraction => fraction.is_nan())
+  claim if fails { identical(progress, old progress) }
   tested claim if succeeds {
     every i in 0..curves.size { identical(progress[i], curves[i].progress(elapsed[i])) }
   }
