@@ -3,6 +3,7 @@
 ## Open questions
 - **What should an elapsed fraction outside 0 to 1 give?** SPEC.md doesn't say. Here an animation waits at its beginning until 0, and stays on its end after 1, since a last frame seldom falls exactly on time. CSS would extend the curve in a straight line instead.
 - **What should a fraction that isn't a number give?** Here the whole batch is refused, and the failure says which animation it was. A toolkit gets one from 0 / 0, when an animation has no duration.
+- **Should `evaluate` itself use several cores?** Here it doesn't, since threads may allocate, and callers have been told that it never does. They ask for the cores by calling `evaluate_in_parallel`.
 
 ## Rules that must always hold
 1. An animation moves exactly as it would alone. Its answer is the plain version's, bit for bit, wherever it is in a batch and whatever is beside it.
@@ -11,3 +12,4 @@
 4. An animation follows the curve that its designer drew, overshoot included.
 5. Nothing is ever moved to infinity or to NaN, and nothing overshoots unless one of its handles does.
 6. Twenty thousand animations over several hundred frames finish in seconds, and no curve takes more steps than another.
+7. `evaluate` never allocates.

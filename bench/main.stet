@@ -8,7 +8,7 @@ import random
 const frame_count = 600
 
 // Delays and durations count frames. In `typical`, the share that's moving rises and falls, and is
-// about 70% in the median frame. `steady` stays near 75%, `busy` at 100% and `quiet` near 5%.
+// about 67% in the median frame. `steady` stays near 75%, `busy` at 100% and `quiet` near 5%.
 table Load | min_delay: Int | max_delay: Int | min_duration: Int | max_duration: Int {
   typical  | 0              | 200            | 200               | 600
   steady   | -6000          | 1200           | 3000              | 9000
