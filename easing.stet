@@ -43,6 +43,15 @@ pub fn Curve.new(x1: F32, y1: F32, x2: F32, y2: F32) -> Curve fails CurveError {
     identical((result.x1, result.y1, result.x2, result.y2), (x1, y1, x2, y2))
   }
 
+  // A refusal is true of the handle that it names, and it names the first if both are at fault.
+  claim if fails :not_finite(:first) { not (x1.is_finite() and y1.is_finite()) }
+  claim if fails :not_finite(:second) { not (x2.is_finite() and y2.is_finite()) }
+  claim if fails :outside_time_span(:first) { x1 < 0.0 or x1 > 1.0 }
+  claim if fails :outside_time_span(:second) { x2 < 0.0 or x2 > 1.0 }
+  claim if fails :not_finite(:second) | :outside_time_span(:second) {
+    0.0 <= x1 <= 1.0 and y1.is_finite()
+  }
+
   check_handle(:first, x1, y1)
   check_handle(:second, x2, y2)
   Curve { x1, y1, x2, y2 }
@@ -83,6 +92,7 @@ pub fn evaluate(curves: [Curve], elapsed: [F32], edit progress: [F32]) fails Not
   claim never panics
   claim never allocates
   claim fails == elapsed.any(fraction => fraction.is_nan())
+  claim if fails NotANumber { index } { is_first_nan(elapsed, index) }
   claim if fails { identical(progress, old progress) }
   tested claim if succeeds {
     every i in 0..curves.size { identical(progress[i], curves[i].progress(elapsed[i])) }
@@ -100,6 +110,7 @@ pub fn evaluate_in_parallel(curves: [Curve], elapsed: [F32], edit progress: [F32
 
   claim never panics
   claim fails == elapsed.any(fraction => fraction.is_nan())
+  claim if fails NotANumber { index } { is_first_nan(elapsed, index) }
   claim if fails { identical(progress, old progress) }
   tested claim if succeeds {
     every i in 0..curves.size { identical(progress[i], curves[i].progress(elapsed[i])) }
@@ -107,6 +118,12 @@ pub fn evaluate_in_parallel(curves: [Curve], elapsed: [F32], edit progress: [F32
 
   if find_nan(elapsed) is some(index) { fail NotANumber { index } }
   vector.evaluate_in_parallel(curves, elapsed, edit progress)
+}
+
+spec fn is_first_nan(fractions: [F32], index: Int) -> Bool {
+  0 <= index < fractions.size
+    and fractions[index].is_nan()
+    and every i in 0..index { not fractions[i].is_nan() }
 }
 
 // All other work waits for this, so it first looks at every row without stopping to ask where.

@@ -23,6 +23,11 @@ test "a handle that isn't finite is refused" {
   expect Curve.new(0.5, 0.0, 0.5, bad) fails :not_finite(:second)
 }
 
+test "if both handles are at fault, the first is named" {
+  expect Curve.new(2.0, 0.0, F32.nan(), 1.0) fails :outside_time_span(:first)
+  expect Curve.new(0.5, F32.nan(), 2.0, 1.0) fails :not_finite(:first)
+}
+
 test "a refusal says which handle is wrong, and how" {
   expect "{CurveError.not_finite(:first)}" == "the first handle isn't at a finite position"
   expect "{CurveError.outside_time_span(:second)}"
