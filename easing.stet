@@ -91,6 +91,7 @@ pub fn evaluate(curves: [Curve], elapsed: [F32], edit progress: [F32]) fails Not
 
   claim never panics
   claim never allocates
+  claim never uses plain.progress
   claim fails == elapsed.any(fraction => fraction.is_nan())
   claim if fails NotANumber { index } { is_first_nan(elapsed, index) }
   claim if fails { identical(progress, old progress) }
@@ -109,6 +110,7 @@ pub fn evaluate_in_parallel(curves: [Curve], elapsed: [F32], edit progress: [F32
   require elapsed.size == curves.size, progress.size == curves.size
 
   claim never panics
+  claim never uses plain.progress
   claim fails == elapsed.any(fraction => fraction.is_nan())
   claim if fails NotANumber { index } { is_first_nan(elapsed, index) }
   claim if fails { identical(progress, old progress) }
