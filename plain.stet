@@ -2,6 +2,7 @@
 // code is checked against it, so the two share no arithmetic.
 
 import ./easing { Curve }
+import ./model
 
 // The middle of the last bracket is a multiple of 2^-24, and an F32 holds each of those from 0 to 1
 // exactly. With one more step it would have to be rounded.
@@ -9,6 +10,8 @@ const steps = 23
 
 // Returns how far an animation has moved once the given fraction of its time has elapsed.
 pub fn progress(curve: Curve, elapsed: F32) -> F32 {
+  claim identical(result, model.answer(curve, elapsed))
+
   if elapsed <= 0.0 { return 0.0 }
   if elapsed >= 1.0 { return 1.0 }
   y_at(curve, parameter_at(curve, elapsed))
@@ -17,8 +20,17 @@ pub fn progress(curve: Curve, elapsed: F32) -> F32 {
 // Finds where on the curve a time falls, as a parameter t that runs from 0 to 1 along it. The
 // bracket starts at `low`, and each step keeps the half of it that holds the time.
 fn parameter_at(curve: Curve, elapsed: F32) -> F32 {
+  spec found = model.parameter(curve.x1, curve.x2, elapsed)
+
+  claim identical(result, found)
+
   var low: F32 = 0.0, half_width: F32 = 0.5
-  for _ in 0..steps {
+  for step in 0..steps {
+    invariant identical(
+      found,
+      model.bisect(curve.x1, curve.x2, elapsed, low, half_width, steps - step),
+    )
+
     middle = low + half_width
     if x_at(curve, middle) < elapsed { low = middle }
     half_width *= 0.5

@@ -1,0 +1,53 @@
+// What each answer is, in the words of the proofs. None of this is built. The plain version and the
+// vector code are each proved to give these answers, bit for bit, so neither's proof mentions the
+// other. It takes bare numbers and not a Curve, since that's what a lane holds.
+
+import ./easing { Curve }
+
+pub const step_count = 23
+
+// How far an animation has moved.
+pub spec fn answer(curve: Curve, elapsed: F32) -> F32 {
+  if elapsed <= 0.0 { return 0.0 }
+  if elapsed >= 1.0 { return 1.0 }
+  height_when(curve.x1, curve.y1, curve.x2, curve.y2, elapsed)
+}
+
+pub spec fn height_when(x1: F32, y1: F32, x2: F32, y2: F32, elapsed: F32) -> F32 {
+  opaque
+  curve_y(y1, y2, parameter(x1, x2, elapsed))
+}
+
+// Where on the curve a time falls, from 0 at its beginning to 1 at its end.
+pub spec fn parameter(x1: F32, x2: F32, elapsed: F32) -> F32 {
+  bisect(x1, x2, elapsed, 0.0, 0.5, step_count)
+}
+
+// The middle of the last bracket, going on from the one that begins at `low`.
+pub spec fn bisect(
+  x1: F32,
+  x2: F32,
+  elapsed: F32,
+  low: F32,
+  half_width: F32,
+  steps_left: Int,
+) -> F32 {
+  decreases steps_left
+
+  middle = low + half_width
+  if steps_left <= 0 { return middle }
+  next_low = if curve_x(x1, x2, middle) < elapsed { middle } else { low }
+  bisect(x1, x2, elapsed, next_low, half_width * 0.5, steps_left - 1)
+}
+
+pub spec fn curve_x(x1: F32, x2: F32, t: F32) -> F32 {
+  gap = 3.0 * (x2 - x1)
+  (((1.0 - gap) * t + (gap - 3.0 * x1)) * t + 3.0 * x1) * t
+}
+
+pub spec fn curve_y(y1: F32, y2: F32, t: F32) -> F32 {
+  middle = mix(y1, y2, t)
+  mix(mix(t * y1, middle, t), mix(middle, mix(y2, 1.0, t), t), t)
+}
+
+pub spec fn mix(from: F32, to: F32, t: F32) -> F32 { (1.0 - t) * from + t * to }
