@@ -2,6 +2,7 @@
 // plain.stet does, in the same order. That rules out `mul_add`, which rounds differently.
 
 import ./easing { Curve }
+import ./model
 
 const steps = 23
 
@@ -57,6 +58,13 @@ pub inline fn Block.new() -> Block {
 
 inline fn blank() -> Column { [0.0; block_size + lanes] }
 
+// The height that the animation in this lane should be given.
+pub spec fn Block.due(self, at: Int) -> F32 {
+  require 0 <= at < block_size + lanes
+
+  model.height_when(@x1[at], @y1[at], @x2[at], @y2[at], @elapsed[at])
+}
+
 // Puts a row of animations in the lanes from `at` on.
 pub inline fn Block.put(edit self, at: Size, row: Animations) {
   require at <= block_size
@@ -97,6 +105,8 @@ pub inline fn Block.unload(self, elapsed: [F32], edit progress: [F32]) {
 pub inline fn Block.solve(edit self, count: Size, prefetch: fn(Step)) {
   require count <= block_size
 
+  claim every at in 0..count { identical(@heights[at], (old self).due(at)) }
+
   if count > 12 * lanes {
     solve_rows<block_rows>(edit self, prefetch)
   } else if count > 8 * lanes {
@@ -110,11 +120,18 @@ pub inline fn Block.solve(edit self, count: Size, prefetch: fn(Step)) {
 
 // The number of rows is fixed when the code is built, so that the brackets stay in registers.
 inline fn solve_rows<rows>(edit block: Block, prefetch: fn(Step)) {
+  claim every at in 0..rows * lanes { identical(block.heights[at], (old block).due(at)) }
+
   // A lane's x is a t^3 + b t^2 + c t.
   zeros = [[F32(0); lanes]; rows]
   var a = copy zeros, b = copy zeros, c = copy zeros
   for row in 0..rows {
+    invariant every r in 0..row { block.has_terms(r, a[r], b[r], c[r], lanes) }
+
     for lane in 0..lanes {
+      invariant every r in 0..row { block.has_terms(r, a[r], b[r], c[r], lanes) }
+      invariant block.has_terms(row, a[row], b[row], c[row], lane)
+
       at = row * lanes + lane
       gap = 3.0 * (block.x2[at] - block.x1[at])
       c[row][lane] = 3.0 * block.x1[at]
@@ -126,11 +143,27 @@ inline fn solve_rows<rows>(edit block: Block, prefetch: fn(Step)) {
   // All brackets halve together, so a lane only has to keep where its own begins.
   var low = copy zeros, half_width: F32 = 0.5
   for step in 0..steps {
+    invariant every r in 0..rows { block.is_on_course(r, low[r], half_width, step, lanes) }
+
     prefetch(step)
+    spec before = low
+    spec next_half = half_width * 0.5
     for row in 0..rows {
+      invariant every r in 0..row { block.is_on_course(r, low[r], next_half, step + 1, lanes) }
+      invariant every r in row..rows { identical(low[r], before[r]) }
+
       for lane in 0..lanes {
+        invariant every r in 0..row { block.is_on_course(r, low[r], next_half, step + 1, lanes) }
+        invariant every r in row + 1..rows { identical(low[r], before[r]) }
+        invariant block.is_on_course(row, low[row], next_half, step + 1, lane)
+        invariant every k in lane..lanes { identical(low[row][k], before[row][k]) }
+
         middle = low[row][lane] + half_width
         x = ((a[row][lane] * middle + b[row][lane]) * middle + c[row][lane]) * middle
+        prove identical(
+          x,
+          model.curve_x(block.x1[row * lanes + lane], block.x2[row * lanes + lane], middle),
+        )
         is_early = x < block.elapsed[row * lanes + lane]
         low[row][lane] = if is_early { middle } else { low[row][lane] }
       }
@@ -140,14 +173,54 @@ inline fn solve_rows<rows>(edit block: Block, prefetch: fn(Step)) {
   }
 
   for row in 0..rows {
+    invariant every i in 0..row * lanes { identical(block.heights[i], (old block).due(i)) }
+
     for lane in 0..lanes {
+      invariant every i in 0..row * lanes + lane { identical(block.heights[i], (old block).due(i)) }
+
       at = row * lanes + lane
       block.heights[at] = height(block.y1[at], block.y2[at], low[row][lane] + half_width)
     }
   }
 }
 
+// Whether the first `count` lanes of this row have the terms of their curves' x.
+spec fn Block.has_terms(self, row: Int, a: Row, b: Row, c: Row, count: Int) -> Bool {
+  require 0 <= row < block_rows, count <= lanes
+
+  every lane in 0..count {
+    at = row * lanes + lane
+    gap = 3.0 * (@x2[at] - @x1[at])
+    identical(a[lane], 1.0 - gap)
+      and identical(b[lane], gap - 3.0 * @x1[at])
+      and identical(c[lane], 3.0 * @x1[at])
+  }
+}
+
+// Whether the brackets of this row's first `count` lanes lead to where their times fall.
+spec fn Block.is_on_course(
+  self,
+  row: Int,
+  low: Row,
+  half_width: F32,
+  steps_done: Int,
+  count: Int,
+) -> Bool {
+  require 0 <= row < block_rows, count <= lanes
+
+  every lane in 0..count {
+    at = row * lanes + lane
+    identical(
+      model.bisect(@x1[at], @x2[at], @elapsed[at], low[lane], half_width, steps - steps_done),
+      model.parameter(@x1[at], @x2[at], @elapsed[at]),
+    )
+  }
+}
+
 inline fn height(y1: F32, y2: F32, t: F32) -> F32 {
+  claim identical(result, model.curve_y(y1, y2, t))
+
+  prove identical(t * 1.0, t)
   s = 1.0 - t
   middle = s * y1 + t * y2
   s * (s * (t * y1) + t * middle) + t * (s * middle + t * (s * y2 + t))
