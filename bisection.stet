@@ -21,9 +21,20 @@ pub type Row = [F32; lanes]
 // A row of animations, with a vector for each of their numbers.
 pub data Animations { x1: Row, y1: Row, x2: Row, y2: Row, elapsed: Row }
 
+// The height that the animation in this lane should be given.
+pub spec fn Animations.due(self, lane: Int) -> F32 {
+  require 0 <= lane < lanes
+
+  model.height_when(@x1[lane], @y1[lane], @x2[lane], @y2[lane], @elapsed[lane])
+}
+
 // Returns the row of a batch that begins at this index.
 pub inline fn Animations.at(curves: [Curve], elapsed: [F32], at: Size) -> Animations {
   require at + lanes <= curves.size, at + lanes <= elapsed.size
+
+  claim every lane in 0..lanes {
+    identical(result.due(lane), model.height_of(curves[at + lane], elapsed[at + lane]))
+  }
 
   zeros = [F32(0); lanes]
   var row = Animations { x1: zeros, y1: zeros, x2: zeros, y2: zeros, elapsed: zeros }
@@ -58,7 +69,6 @@ pub inline fn Block.new() -> Block {
 
 inline fn blank() -> Column { [0.0; block_size + lanes] }
 
-// The height that the animation in this lane should be given.
 pub spec fn Block.due(self, at: Int) -> F32 {
   require 0 <= at < block_size + lanes
 
@@ -68,6 +78,9 @@ pub spec fn Block.due(self, at: Int) -> F32 {
 // Puts a row of animations in the lanes from `at` on.
 pub inline fn Block.put(edit self, at: Size, row: Animations) {
   require at <= block_size
+
+  claim every i in 0..at { identical(@due(i), (old self).due(i)) }
+  claim every i in at..at + lanes { identical(@due(i), row.due(i - at)) }
 
   for lane in 0..lanes {
     @x1[at + lane] = row.x1[lane]
@@ -82,12 +95,20 @@ pub inline fn Block.put(edit self, at: Size, row: Animations) {
 pub inline fn Block.load(edit self, curves: [Curve], elapsed: [F32]) {
   require curves.size <= block_size, elapsed.size == curves.size
 
+  claim every i in 0..curves.size { identical(@due(i), model.height_of(curves[i], elapsed[i])) }
+
   whole_rows = curves.size / lanes
   for row in 0..whole_rows {
+    invariant every i in 0..row * lanes {
+      identical(@due(i), model.height_of(curves[i], elapsed[i]))
+    }
+
     @put(row * lanes, Animations.at(curves, elapsed, row * lanes))
   }
 
   for i in whole_rows * lanes..curves.size {
+    invariant every k in 0..i { identical(@due(k), model.height_of(curves[k], elapsed[k])) }
+
     (@x1[i], @y1[i], @x2[i], @y2[i]) = (curves[i].x1, curves[i].y1, curves[i].x2, curves[i].y2)
     @elapsed[i] = elapsed[i]
   }
@@ -96,6 +117,10 @@ pub inline fn Block.load(edit self, curves: [Curve], elapsed: [F32]) {
 // Writes the answers of the animations that `load` was given.
 pub inline fn Block.unload(self, elapsed: [F32], edit progress: [F32]) {
   require elapsed.size <= block_size, progress.size == elapsed.size
+
+  claim every i in 0..elapsed.size {
+    identical(progress[i], with_exact_ends(elapsed[i], @heights[i]))
+  }
 
   for i in 0..elapsed.size { progress[i] = with_exact_ends(elapsed[i], @heights[i]) }
 }

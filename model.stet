@@ -10,6 +10,19 @@ pub const step_count = 23
 pub spec fn answer(curve: Curve, elapsed: F32) -> F32 {
   if elapsed <= 0.0 { return 0.0 }
   if elapsed >= 1.0 { return 1.0 }
+  height_of(curve, elapsed)
+}
+
+// Whether the first `count` items of `progress` are their animations' answers. A NaN has none.
+pub spec fn has_answers(curves: [Curve], elapsed: [F32], progress: [F32], count: Int) -> Bool {
+  require count <= curves.size, count <= elapsed.size, count <= progress.size
+
+  every i in 0..count {
+    elapsed[i].is_nan() or identical(progress[i], answer(curves[i], elapsed[i]))
+  }
+}
+
+pub spec fn height_of(curve: Curve, elapsed: F32) -> F32 {
   height_when(curve.x1, curve.y1, curve.x2, curve.y2, elapsed)
 }
 
