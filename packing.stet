@@ -1,6 +1,8 @@
 // Fills a block with only the animations that are moving, and returns their answers to their own
 // places. Those that are waiting or have landed need no bisection, as in the plain version.
 
+part proofs/packing
+
 import masks
 import ./bisection { Animations, Block, Row, block_size, lanes, with_exact_ends }
 import ./easing { Curve }
@@ -47,6 +49,36 @@ const counts_before: List<u64> = List.filled_by(256, mask => {
 })
 
 const one_in_each_byte: u64 = 0x0101_0101_0101_0101
+
+spec fn is_set(mask: u16, lane: Int) -> Bool {
+  require 0 <= lane < lanes
+
+  (mask >> lane) & 1 == 1
+}
+
+// Where this lane goes when the set ones are brought to the front.
+spec fn rank(mask: u16, lane: Int) -> Int {
+  opaque
+
+  require 0 <= lane < lanes
+
+  claim 0 <= result <= lane
+  claim if is_set(mask, lane) { result < mask.count_ones() }
+
+  (mask & ((u16(1) << lane) - 1)).count_ones()
+}
+
+// Whether this row's two shuffles move each set lane to its rank, and back.
+spec fn shuffles_fit(packing: [u8], unpacking: [u8], row: Int, mask: u16) -> Bool {
+  require 0 <= row, (row + 1) * lanes <= packing.size, (row + 1) * lanes <= unpacking.size
+
+  every lane in 0..lanes {
+    if is_set(mask, lane) {
+      packing[row * lanes + rank(mask, lane)] == lane
+        and unpacking[row * lanes + lane] == rank(mask, lane)
+    }
+  }
+}
 
 pub inline fn Span.new() -> Span {
   Span {
@@ -119,15 +151,56 @@ pub inline fn Span.unpack(self, block: Block, elapsed: [F32], edit progress: [F3
 // Each shuffle is joined from two halves, since tables for whole rows would take 2 MB. This has a
 // loop of its own because a vector is slow to read just after its halves were written.
 inline fn Span.make_shuffles(edit self) {
+  claim every row in 0..@rows { shuffles_fit(@packing, @unpacking, row, @moving[row]) }
+
   for row in 0..@rows {
+    invariant every r in 0..row { shuffles_fit(@packing, @unpacking, r, @moving[r]) }
+
     at = row * lanes
     low = u8(@moving[row] & 0xff)
     high = u8(@moving[row] >> 8)
     low_count = low.count_ones()
+    spec before = self
     @packing.store_le64(at, set_lanes[low])
     @packing.store_le64(at + low_count, set_lanes[high] | (8 * one_in_each_byte))
     @unpacking.store_le64(at, counts_before[low])
     @unpacking.store_le64(at + 8, counts_before[high] + u64(low_count) * one_in_each_byte)
+
+    prove every i in 0..at {
+      @packing[i] == before.packing[i] and @unpacking[i] == before.unpacking[i]
+    }
+
+    prove every k in 0..low_count { @packing[at + k] == byte_of(set_lanes[low], k) }
+    prove every k in 0..8 {
+      @packing[at + low_count + k] == byte_of(set_lanes[high] | (8 * one_in_each_byte), k)
+    }
+
+    prove every k in 0..8 { @unpacking[at + k] == byte_of(counts_before[low], k) }
+    prove every k in 0..8 {
+      @unpacking[at + 8 + k] == byte_of(u64(counts_before[high] + low_count * one_in_each_byte), k)
+    }
+
+    spec mask = @moving[row]
+    prove every lane in 0..8 {
+      if is_set(mask, lane) {
+        @packing[at + rank(mask, lane)] == lane and @unpacking[at + lane] == rank(mask, lane)
+      }
+    } by {
+      halves_join(mask, lane)
+      tables_are_right(low, lane)
+    }
+
+    prove every lane in 8..lanes {
+      if is_set(mask, lane) {
+        @packing[at + rank(mask, lane)] == lane and @unpacking[at + lane] == rank(mask, lane)
+      }
+    } by {
+      halves_join(mask, lane)
+      tables_are_right(high, lane - 8)
+      counts_add_up(high, lane - 8, low_count)
+    }
+
+    prove shuffles_fit(@packing, @unpacking, row, mask)
   }
 }
 
