@@ -90,12 +90,13 @@ pub fn evaluate(curves: [Curve], elapsed: [F32], edit progress: [F32]) fails Not
   require elapsed.size == curves.size, progress.size == curves.size
 
   claim never panics
+  claim terminates
   claim never allocates
   claim never uses plain.progress
   claim fails == elapsed.any(fraction => fraction.is_nan())
   claim if fails NotANumber { index } { is_first_nan(elapsed, index) }
   claim if fails { identical(progress, old progress) }
-  tested claim if succeeds {
+  claim if succeeds {
     every i in 0..curves.size { identical(progress[i], curves[i].progress(elapsed[i])) }
   }
 
@@ -110,11 +111,12 @@ pub fn evaluate_in_parallel(curves: [Curve], elapsed: [F32], edit progress: [F32
   require elapsed.size == curves.size, progress.size == curves.size
 
   claim never panics
+  claim terminates
   claim never uses plain.progress
   claim fails == elapsed.any(fraction => fraction.is_nan())
   claim if fails NotANumber { index } { is_first_nan(elapsed, index) }
   claim if fails { identical(progress, old progress) }
-  tested claim if succeeds {
+  claim if succeeds {
     every i in 0..curves.size { identical(progress[i], curves[i].progress(elapsed[i])) }
   }
 

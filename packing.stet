@@ -6,6 +6,7 @@ part proofs/packing
 import masks
 import ./bisection { Animations, Block, Row, block_size, lanes, with_exact_ends }
 import ./easing { Curve }
+import ./model
 
 // A span ends here even if its block isn't full, which keeps its scratch space small.
 const max_rows = 64
@@ -93,11 +94,59 @@ pub inline fn Span.new() -> Span {
 
 pub inline fn Span.size(self) -> Size { @rows * lanes }
 
+// Whether the masks are those of these fractions, and the rows' places in the block follow each
+// other.
+pub spec fn Span.describes(self, elapsed: [F32]) -> Bool {
+  @size() <= elapsed.size and @describes_rows(elapsed, @rows, @moving_count)
+}
+
+spec fn Span.describes_rows(self, elapsed: [F32], rows: Int, count: Int) -> Bool {
+  require rows <= max_rows, rows * lanes <= elapsed.size
+
+  every row in 0..rows {
+    end = @starts[row] + @moving[row].count_ones()
+    end <= count
+      and (every later in row + 1..rows { end <= @starts[later] })
+      and every lane in 0..lanes {
+        is_set(@moving[row], lane) == (0.0 < elapsed[row * lanes + lane] < 1.0)
+      }
+  }
+}
+
+// Whether each moving animation of the first rows is in the lane that `unpack` will read for it.
+spec fn Span.has_packed(self, curves: [Curve], elapsed: [F32], block: Block, rows: Int) -> Bool {
+  require rows <= max_rows, rows * lanes <= curves.size, rows * lanes <= elapsed.size
+
+  every row in 0..rows {
+    every lane in 0..lanes {
+      at = row * lanes + lane
+      if is_set(@moving[row], lane) {
+        identical(
+          block.due(@starts[row] + rank(@moving[row], lane)),
+          model.height_of(curves[at], elapsed[at]),
+        )
+      }
+    }
+  }
+}
+
+pub spec fn Span.is_packed(self, curves: [Curve], elapsed: [F32], block: Block) -> Bool {
+  @size() <= curves.size
+    and @describes(elapsed)
+    and (every row in 0..@rows { shuffles_fit(@packing, @unpacking, row, @moving[row]) })
+    and @has_packed(curves, elapsed, block, @rows)
+}
+
 // Makes this the longest span that these fractions begin with.
 pub inline fn Span.measure(edit self, elapsed: [F32]) {
+  claim @size() <= elapsed.size and @describes(elapsed[..@size()])
+
   limit = min(max_rows, elapsed.size / lanes)
   var rows = 0, count = 0
   while rows < limit {
+    invariant 0 <= rows <= limit and 0 <= count <= block_size
+    invariant @describes_rows(elapsed, rows, count)
+
     at = rows * lanes
     mask = masks.bitmask_x16(lane => (elapsed[at + lane] > 0.0) & (elapsed[at + lane] < 1.0))
     if count + mask.count_ones() > block_size { break }
@@ -113,11 +162,16 @@ pub inline fn Span.measure(edit self, elapsed: [F32]) {
 // Puts the span's moving animations in the block's first lanes, in order.
 pub inline fn Span.pack(edit self, curves: [Curve], elapsed: [F32], edit block: Block) {
   require @size() <= curves.size, @size() <= elapsed.size
+  proved require @describes(elapsed)
+
+  claim @is_packed(curves, elapsed, block)
 
   @make_shuffles()
 
   // A whole row is put each time, and the next one overwrites the lanes that weren't wanted.
   for row in 0..@rows {
+    invariant @has_packed(curves, elapsed, block, row)
+
     all = Animations.at(curves, elapsed, row * lanes)
     order = @packing.chunk(row, lanes)
     moving = Animations {
@@ -128,7 +182,32 @@ pub inline fn Span.pack(edit self, curves: [Curve], elapsed: [F32], edit block: 
       elapsed: shuffled(all.elapsed, order),
     }
 
+    prove every lane in 0..lanes {
+      if is_set(@moving[row], lane) {
+        identical(moving.due(rank(@moving[row], lane)), all.due(lane))
+      }
+    }
+
     block.put(@starts[row], moving)
+  }
+}
+
+// Whether the first `count` lanes of this row have the heights that their shuffle picks.
+spec fn Span.has_unpacked(
+  self,
+  block: Block,
+  elapsed: [F32],
+  progress: [F32],
+  row: Int,
+  count: Int,
+) -> Bool {
+  require 0 <= row < @rows, count <= lanes, @size() <= elapsed.size, @size() <= progress.size
+
+  every at in row * lanes..row * lanes + count {
+    identical(
+      progress[at],
+      with_exact_ends(elapsed[at], block.heights[@starts[row] + @unpacking[at] % 16]),
+    )
   }
 }
 
@@ -136,14 +215,58 @@ pub inline fn Span.pack(edit self, curves: [Curve], elapsed: [F32], edit block: 
 pub inline fn Span.unpack(self, block: Block, elapsed: [F32], edit progress: [F32]) {
   require @size() <= elapsed.size, @size() <= progress.size
 
+  claim every r in 0..@rows { @has_unpacked(block, elapsed, progress, r, lanes) }
+
   for row in 0..@rows {
+    invariant every r in 0..row { @has_unpacked(block, elapsed, progress, r, lanes) }
+
     start = @starts[row]
     var packed = [F32(0); lanes]
     for lane in 0..lanes { packed[lane] = block.heights[start + lane] }
     heights = shuffled(packed, @unpacking.chunk(row, lanes))
     for lane in 0..lanes {
+      invariant every r in 0..row { @has_unpacked(block, elapsed, progress, r, lanes) }
+      invariant @has_unpacked(block, elapsed, progress, row, lane)
+
       at = row * lanes + lane
       progress[at] = with_exact_ends(elapsed[at], heights[lane])
+    }
+  }
+}
+
+// Packing, solving and unpacking together give each animation of the span its own answer.
+pub proof fn round_trip(
+  span: Span,
+  curves: [Curve],
+  elapsed: [F32],
+  packed: Block,
+  solved: Block,
+  progress: [F32],
+) {
+  require span.is_packed(curves, elapsed, packed), span.size() <= progress.size
+  require every at in 0..span.moving_count { identical(solved.heights[at], packed.due(at)) }
+  require every row in 0..span.rows { span.has_unpacked(solved, elapsed, progress, row, lanes) }
+
+  claim model.has_answers(curves, elapsed, progress, span.size())
+
+  prove every i in 0..span.size() {
+    elapsed[i].is_nan() or identical(progress[i], model.answer(curves[i], elapsed[i]))
+  } by {
+    row = i / lanes
+    lane = i % lanes
+    prove i == row * lanes + lane
+    prove span.has_unpacked(solved, elapsed, progress, row, lanes)
+    prove shuffles_fit(span.packing, span.unpacking, row, span.moving[row])
+    prove is_set(span.moving[row], lane) == (0.0 < elapsed[i] < 1.0)
+    prove if is_set(span.moving[row], lane) {
+      identical(
+        solved.heights[span.starts[row] + rank(span.moving[row], lane)],
+        model.height_of(curves[i], elapsed[i]),
+      )
+    }
+
+    prove if is_set(span.moving[row], lane) {
+      span.unpacking[i] % 16 == rank(span.moving[row], lane)
     }
   }
 }
@@ -207,6 +330,8 @@ inline fn Span.make_shuffles(edit self) {
 // Like the processor's own shuffle, this reads only the low four bits of each lane's number.
 inline fn shuffled(row: Row, order: [u8]) -> Row {
   require order.size == lanes
+
+  claim every lane in 0..lanes { identical(result[lane], row[order[lane] % 16]) }
 
   var moved = [F32(0); lanes]
   for lane in 0..lanes { moved[lane] = row[Int(u32(order[lane]) & 15)] }
