@@ -67,12 +67,18 @@ fn check_handle(handle: Handle, x: F32, y: F32) fails CurveError {
 pub fn Curve.progress(self, elapsed: F32) -> F32 {
   require not elapsed.is_nan()
 
-  claim if elapsed <= 0.0 { result == 0.0 }
-  claim if elapsed >= 1.0 { result == 1.0 }
+  claim never panics
+  claim terminates
+  claim has_exact_ends(elapsed, result)
   tested claim result.is_finite()
   tested claim if 0.0 <= @y1 <= 1.0 and 0.0 <= @y2 <= 1.0 { 0.0 <= result <= 1.0 }
 
   plain.progress(self, elapsed)
+}
+
+// An animation is exactly at 0 (and not at -0) until it starts, and exactly on 1 once it's over.
+spec fn has_exact_ends(elapsed: F32, moved: F32) -> Bool {
+  if elapsed <= 0.0 { identical(moved, 0.0) } else { elapsed < 1.0 or moved == 1.0 }
 }
 
 // The elapsed fraction at this index of a batch is NaN, as 0 / 0 gives for an animation that has no
@@ -100,6 +106,10 @@ pub fn evaluate(curves: [Curve], elapsed: [F32], edit progress: [F32]) fails Not
     every i in 0..curves.size { identical(progress[i], curves[i].progress(elapsed[i])) }
   }
 
+  claim if succeeds {
+    every i in 0..curves.size { has_exact_ends(elapsed[i], progress[i]) }
+  }
+
   if find_nan(elapsed) is some(index) { fail NotANumber { index } }
   vector.evaluate(curves, elapsed, edit progress)
 }
@@ -118,6 +128,10 @@ pub fn evaluate_in_parallel(curves: [Curve], elapsed: [F32], edit progress: [F32
   claim if fails { identical(progress, old progress) }
   claim if succeeds {
     every i in 0..curves.size { identical(progress[i], curves[i].progress(elapsed[i])) }
+  }
+
+  claim if succeeds {
+    every i in 0..curves.size { has_exact_ends(elapsed[i], progress[i]) }
   }
 
   if find_nan(elapsed) is some(index) { fail NotANumber { index } }
