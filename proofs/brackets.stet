@@ -1,0 +1,114 @@
+// The prover takes the worst case of each rounding, which hides that a bracket's middle is exact.
+// But all curves share the same 2^24 - 1 brackets, so the compiler goes through every one, and the
+// proofs start from what it found. That takes some seconds, so only proved.stet imports this.
+
+import ../model { bisect, mix, parameter, step_count }
+
+// Whether the tallest handles can be blended at this t, where one rounding up could overflow.
+pub spec fn is_safe_end(t: F32) -> Bool {
+  mix(F32.max_value(), F32.max_value(), t).is_finite()
+    and mix(F32.min_value(), F32.min_value(), t).is_finite()
+}
+
+// Whether this bracket, and each that it divides into, has its middle strictly inside it.
+spec fn nests(low: F32, high: F32, half_width: F32, steps_left: Int) -> Bool {
+  decreases steps_left
+
+  middle = low + half_width
+  low < middle < high
+    and if steps_left <= 0 {
+      is_safe_end(middle)
+    } else {
+      nests(low, middle, half_width * 0.5, steps_left - 1)
+        and nests(middle, high, half_width * 0.5, steps_left - 1)
+    }
+}
+
+fn check_nests(low: F32, high: F32, half_width: F32, steps_left: Int) -> Bool {
+  decreases steps_left
+  claim result == nests(low, high, half_width, steps_left)
+
+  t = low + half_width
+  if not (low < t < high) { return false }
+  if steps_left <= 0 {
+    return ((1.0 - t) * F32.max_value() + t * F32.max_value()).is_finite()
+      and ((1.0 - t) * F32.min_value() + t * F32.min_value()).is_finite()
+  }
+
+  check_nests(low, t, half_width * 0.5, steps_left - 1)
+    and check_nests(t, high, half_width * 0.5, steps_left - 1)
+}
+
+// A proof sees a constant's value, but not the call that made it. This claim joins the two.
+type Survey { passed: Bool }
+  claim if @passed { nests(0.0, 1.0, 0.5, step_count) }
+
+fn Survey.new() -> Survey { Survey { passed: check_nests(0.0, 1.0, 0.5, step_count) } }
+
+const survey = Survey.new()
+
+proof fn stays_inside(
+  x1: F32,
+  x2: F32,
+  elapsed: F32,
+  low: F32,
+  high: F32,
+  half_width: F32,
+  steps_left: Int,
+) {
+  require nests(low, high, half_width, steps_left)
+  decreases steps_left
+
+  spec t = bisect(x1, x2, elapsed, low, half_width, steps_left)
+
+  claim low < t < high and is_safe_end(t)
+
+  if steps_left > 0 {
+    stays_inside(x1, x2, elapsed, low, low + half_width, half_width * 0.5, steps_left - 1)
+    stays_inside(x1, x2, elapsed, low + half_width, high, half_width * 0.5, steps_left - 1)
+  }
+}
+
+pub proof fn parameter_is_inside(x1: F32, x2: F32, elapsed: F32) {
+  claim 0.0 < parameter(x1, x2, elapsed) < 1.0 and is_safe_end(parameter(x1, x2, elapsed))
+
+  prove survey.passed
+
+  stays_inside(x1, x2, elapsed, 0.0, 1.0, 0.5, step_count)
+}
+
+// Two times share their brackets until the earlier takes a lower half and the later an upper one.
+proof fn keeps_order(
+  x1: F32,
+  x2: F32,
+  earlier: F32,
+  later: F32,
+  low: F32,
+  high: F32,
+  half_width: F32,
+  steps_left: Int,
+) {
+  require earlier <= later, nests(low, high, half_width, steps_left)
+  decreases steps_left
+
+  claim bisect(x1, x2, earlier, low, half_width, steps_left)
+    <= bisect(x1, x2, later, low, half_width, steps_left)
+
+  if steps_left > 0 {
+    middle = low + half_width
+    keeps_order(x1, x2, earlier, later, low, middle, half_width * 0.5, steps_left - 1)
+    keeps_order(x1, x2, earlier, later, middle, high, half_width * 0.5, steps_left - 1)
+    stays_inside(x1, x2, earlier, low, middle, half_width * 0.5, steps_left - 1)
+    stays_inside(x1, x2, later, middle, high, half_width * 0.5, steps_left - 1)
+  }
+}
+
+pub proof fn parameter_keeps_order(x1: F32, x2: F32, earlier: F32, later: F32) {
+  require earlier <= later
+
+  claim parameter(x1, x2, earlier) <= parameter(x1, x2, later)
+
+  prove survey.passed
+
+  keeps_order(x1, x2, earlier, later, 0.0, 1.0, 0.5, step_count)
+}

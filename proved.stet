@@ -1,0 +1,32 @@
+// What holds of every answer. Each law is about `curve.progress`, and so about both batch calls,
+// which are proved to give the same bits. No program needs to import this.
+
+import ./easing { Curve }
+import ./model
+import ./proofs/brackets
+
+// The point of the curve at which an animation is, from 0 at its beginning to 1 at its end.
+spec fn position(curve: Curve, elapsed: F32) -> F32 {
+  if elapsed <= 0.0 { return 0.0 }
+  if elapsed >= 1.0 { return 1.0 }
+  model.parameter(curve.x1, curve.x2, elapsed)
+}
+
+pub proof fn time_never_doubles_back(curve: Curve, earlier: F32, later: F32) {
+  require earlier <= later
+
+  claim position(curve, earlier) <= position(curve, later)
+
+  brackets.parameter_is_inside(curve.x1, curve.x2, earlier)
+  brackets.parameter_is_inside(curve.x1, curve.x2, later)
+  brackets.parameter_keeps_order(curve.x1, curve.x2, earlier, later)
+}
+
+pub proof fn answer_is_the_height_at_its_position(curve: Curve, elapsed: F32) {
+  require 0.0 < elapsed < 1.0
+
+  claim identical(
+    curve.progress(elapsed),
+    model.curve_y(curve.y1, curve.y2, position(curve, elapsed)),
+  )
+}
