@@ -63,15 +63,13 @@ fn check_handle(handle: Handle, x: F32, y: F32) fails CurveError {
 }
 
 // Returns how far one animation has moved, by the plain version. `evaluate` gives the same answer,
-// and is faster for more than a handful.
+// and is faster for more than a handful. proved.stet has more rules that every answer keeps.
 pub fn Curve.progress(self, elapsed: F32) -> F32 {
   require not elapsed.is_nan()
 
   claim never panics
   claim terminates
   claim has_exact_ends(elapsed, result)
-  tested claim result.is_finite()
-  tested claim if 0.0 <= @y1 <= 1.0 and 0.0 <= @y2 <= 1.0 { 0.0 <= result <= 1.0 }
 
   plain.progress(self, elapsed)
 }

@@ -4,6 +4,7 @@
 import ./easing { Curve }
 import ./model
 import ./proofs/brackets
+import ./proofs/heights
 
 // The point of the curve at which an animation is, from 0 at its beginning to 1 at its end.
 spec fn position(curve: Curve, elapsed: F32) -> F32 {
@@ -29,4 +30,22 @@ pub proof fn answer_is_the_height_at_its_position(curve: Curve, elapsed: F32) {
     curve.progress(elapsed),
     model.curve_y(curve.y1, curve.y2, position(curve, elapsed)),
   )
+}
+
+pub proof fn every_answer_is_finite(curve: Curve, elapsed: F32) {
+  require not elapsed.is_nan()
+
+  claim curve.progress(elapsed).is_finite()
+
+  brackets.parameter_is_inside(curve.x1, curve.x2, elapsed)
+  heights.height_is_finite(curve.y1, curve.y2, model.parameter(curve.x1, curve.x2, elapsed))
+}
+
+pub proof fn only_a_handle_overshoots(curve: Curve, elapsed: F32) {
+  require not elapsed.is_nan(), 0.0 <= curve.y1 <= 1.0, 0.0 <= curve.y2 <= 1.0
+
+  claim 0.0 <= curve.progress(elapsed) <= 1.0
+
+  brackets.parameter_is_inside(curve.x1, curve.x2, elapsed)
+  heights.height_stays_in_range(curve.y1, curve.y2, model.parameter(curve.x1, curve.x2, elapsed))
 }

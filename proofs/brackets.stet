@@ -24,6 +24,7 @@ spec fn nests(low: F32, high: F32, half_width: F32, steps_left: Int) -> Bool {
     }
 }
 
+// allow(deep-input): it goes one level deeper for each of the bisection's steps.
 fn check_nests(low: F32, high: F32, half_width: F32, steps_left: Int) -> Bool {
   decreases steps_left
   claim result == nests(low, high, half_width, steps_left)
