@@ -64,3 +64,10 @@ pub spec fn curve_y(y1: F32, y2: F32, t: F32) -> F32 {
 }
 
 pub spec fn mix(from: F32, to: F32, t: F32) -> F32 { (1.0 - t) * from + t * to }
+
+// One coordinate of the curve as its designer drew it, by the textbook formula in F64.
+pub spec fn drawn(first: F32, second: F32, at: F32) -> F64 {
+  t = F64(at)
+  s = 1.0 - t
+  3.0 * s * s * t * F64(first) + 3.0 * s * t * t * F64(second) + t * t * t
+}

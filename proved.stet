@@ -3,6 +3,7 @@
 
 import ./easing { Curve }
 import ./model
+import ./proofs/accuracy
 import ./proofs/brackets
 import ./proofs/heights
 
@@ -30,6 +31,25 @@ pub proof fn answer_is_the_height_at_its_position(curve: Curve, elapsed: F32) {
     curve.progress(elapsed),
     model.curve_y(curve.y1, curve.y2, position(curve, elapsed)),
   )
+}
+
+// The drawn curve has a point whose time is near the elapsed one, and whose height is near the
+// answer.
+pub proof fn follows_the_drawn_curve(curve: Curve, elapsed: F32, tallest: F32) {
+  require 0.0 < elapsed < 1.0
+  require curve.y1.abs() <= tallest, curve.y2.abs() <= tallest, 1.0 <= tallest <= 1e37
+
+  spec t = position(curve, elapsed)
+
+  claim 0.0 < t < 1.0
+  claim (model.drawn(curve.x1, curve.x2, t) - F64(elapsed)).abs() <= 1e-5
+  claim (F64(curve.progress(elapsed)) - model.drawn(curve.y1, curve.y2, t)).abs()
+    <= 1e-5 * F64(tallest)
+
+  brackets.all_nest()
+  brackets.parameter_is_inside(curve.x1, curve.x2, elapsed)
+  accuracy.finds_the_time(curve.x1, curve.x2, elapsed, 0.0, 1.0, 0.5, model.step_count)
+  accuracy.height_is_near(curve.y1, curve.y2, t, tallest)
 }
 
 pub proof fn every_answer_is_finite(curve: Curve, elapsed: F32) {

@@ -10,14 +10,19 @@ pub spec fn is_safe_end(t: F32) -> Bool {
     and mix(F32.min_value(), F32.min_value(), t).is_finite()
 }
 
+// The last bracket reaches 2^-24 to each side of its middle.
+pub spec fn is_narrow(low: F32, middle: F32, high: F32) -> Bool {
+  middle - low <= 6e-8 and high - middle <= 6e-8
+}
+
 // Whether this bracket, and each that it divides into, has its middle strictly inside it.
-spec fn nests(low: F32, high: F32, half_width: F32, steps_left: Int) -> Bool {
+pub spec fn nests(low: F32, high: F32, half_width: F32, steps_left: Int) -> Bool {
   decreases steps_left
 
   middle = low + half_width
   low < middle < high
     and if steps_left <= 0 {
-      is_safe_end(middle)
+      is_narrow(low, middle, high) and is_safe_end(middle)
     } else {
       nests(low, middle, half_width * 0.5, steps_left - 1)
         and nests(middle, high, half_width * 0.5, steps_left - 1)
@@ -32,7 +37,9 @@ fn check_nests(low: F32, high: F32, half_width: F32, steps_left: Int) -> Bool {
   t = low + half_width
   if not (low < t < high) { return false }
   if steps_left <= 0 {
-    return ((1.0 - t) * F32.max_value() + t * F32.max_value()).is_finite()
+    return t - low <= 6e-8
+      and high - t <= 6e-8
+      and ((1.0 - t) * F32.max_value() + t * F32.max_value()).is_finite()
       and ((1.0 - t) * F32.min_value() + t * F32.min_value()).is_finite()
   }
 
@@ -68,6 +75,12 @@ proof fn stays_inside(
     stays_inside(x1, x2, elapsed, low, low + half_width, half_width * 0.5, steps_left - 1)
     stays_inside(x1, x2, elapsed, low + half_width, high, half_width * 0.5, steps_left - 1)
   }
+}
+
+pub proof fn all_nest() {
+  claim nests(0.0, 1.0, 0.5, step_count)
+
+  prove survey.passed
 }
 
 pub proof fn parameter_is_inside(x1: F32, x2: F32, elapsed: F32) {
