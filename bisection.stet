@@ -107,8 +107,6 @@ pub inline fn Block.load(edit self, curves: [Curve], elapsed: [F32]) {
   }
 
   for i in whole_rows * lanes..curves.size {
-    invariant every k in 0..i { identical(@due(k), model.height_of(curves[k], elapsed[k])) }
-
     (@x1[i], @y1[i], @x2[i], @y2[i]) = (curves[i].x1, curves[i].y1, curves[i].x2, curves[i].y2)
     @elapsed[i] = elapsed[i]
   }

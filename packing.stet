@@ -144,9 +144,6 @@ pub inline fn Span.measure(edit self, elapsed: [F32]) {
   limit = min(max_rows, elapsed.size / lanes)
   var rows = 0, count = 0
   while rows < limit {
-    invariant 0 <= rows <= limit and 0 <= count <= block_size
-    invariant @describes_rows(elapsed, rows, count)
-
     at = rows * lanes
     mask = masks.bitmask_x16(lane => (elapsed[at + lane] > 0.0) & (elapsed[at + lane] < 1.0))
     if count + mask.count_ones() > block_size { break }
@@ -218,16 +215,11 @@ pub inline fn Span.unpack(self, block: Block, elapsed: [F32], edit progress: [F3
   claim every r in 0..@rows { @has_unpacked(block, elapsed, progress, r, lanes) }
 
   for row in 0..@rows {
-    invariant every r in 0..row { @has_unpacked(block, elapsed, progress, r, lanes) }
-
     start = @starts[row]
     var packed = [F32(0); lanes]
     for lane in 0..lanes { packed[lane] = block.heights[start + lane] }
     heights = shuffled(packed, @unpacking.chunk(row, lanes))
     for lane in 0..lanes {
-      invariant every r in 0..row { @has_unpacked(block, elapsed, progress, r, lanes) }
-      invariant @has_unpacked(block, elapsed, progress, row, lane)
-
       at = row * lanes + lane
       progress[at] = with_exact_ends(elapsed[at], heights[lane])
     }
@@ -253,21 +245,7 @@ pub proof fn round_trip(
     elapsed[i].is_nan() or identical(progress[i], model.answer(curves[i], elapsed[i]))
   } by {
     row = i / lanes
-    lane = i % lanes
-    prove i == row * lanes + lane
-    prove span.has_unpacked(solved, elapsed, progress, row, lanes)
     prove shuffles_fit(span.packing, span.unpacking, row, span.moving[row])
-    prove is_set(span.moving[row], lane) == (0.0 < elapsed[i] < 1.0)
-    prove if is_set(span.moving[row], lane) {
-      identical(
-        solved.heights[span.starts[row] + rank(span.moving[row], lane)],
-        model.height_of(curves[i], elapsed[i]),
-      )
-    }
-
-    prove if is_set(span.moving[row], lane) {
-      span.unpacking[i] % 16 == rank(span.moving[row], lane)
-    }
   }
 }
 
@@ -277,22 +255,16 @@ inline fn Span.make_shuffles(edit self) {
   claim every row in 0..@rows { shuffles_fit(@packing, @unpacking, row, @moving[row]) }
 
   for row in 0..@rows {
-    invariant every r in 0..row { shuffles_fit(@packing, @unpacking, r, @moving[r]) }
-
     at = row * lanes
     low = u8(@moving[row] & 0xff)
     high = u8(@moving[row] >> 8)
     low_count = low.count_ones()
-    spec before = self
     @packing.store_le64(at, set_lanes[low])
     @packing.store_le64(at + low_count, set_lanes[high] | (8 * one_in_each_byte))
     @unpacking.store_le64(at, counts_before[low])
     @unpacking.store_le64(at + 8, counts_before[high] + u64(low_count) * one_in_each_byte)
 
-    prove every i in 0..at {
-      @packing[i] == before.packing[i] and @unpacking[i] == before.unpacking[i]
-    }
-
+    // The high half is stored over the bytes of the low half that name no set lane.
     prove every k in 0..low_count { @packing[at + k] == byte_of(set_lanes[low], k) }
     prove every k in 0..8 {
       @packing[at + low_count + k] == byte_of(set_lanes[high] | (8 * one_in_each_byte), k)
@@ -322,8 +294,6 @@ inline fn Span.make_shuffles(edit self) {
       tables_are_right(high, lane - 8)
       counts_add_up(high, lane - 8, low_count)
     }
-
-    prove shuffles_fit(@packing, @unpacking, row, mask)
   }
 }
 

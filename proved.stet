@@ -19,8 +19,10 @@ pub proof fn time_never_doubles_back(curve: Curve, earlier: F32, later: F32) {
 
   claim position(curve, earlier) <= position(curve, later)
 
+  // An animation that's moving is past every one that's waiting, and short of those that landed.
   brackets.parameter_is_inside(curve.x1, curve.x2, earlier)
   brackets.parameter_is_inside(curve.x1, curve.x2, later)
+
   brackets.parameter_keeps_order(curve.x1, curve.x2, earlier, later)
 }
 

@@ -17,6 +17,7 @@ pub fn evaluate_in_parallel(curves: [Curve], elapsed: [F32], edit progress: [F32
   claim model.has_answers(curves, elapsed, progress, curves.size)
 
   progress.parallel_chunks(part_size, (at, edit part) => {
+    // The parts are proved as if they ran in order.
     invariant model.has_answers(curves, elapsed, progress, min(at, curves.size))
 
     end = at + part.size

@@ -11,7 +11,6 @@ proof fn mix_keeps_order(from: F32, to: F32, higher_from: F32, higher_to: F32, t
   claim mix(from, to, t) <= mix(higher_from, higher_to, t)
 
   s = 1.0 - t
-  prove 0.0 < s <= 1.0
   prove (s * from).is_finite() and (s * higher_from).is_finite()
   prove (t * to).is_finite() and (t * higher_to).is_finite()
   prove s * from <= s * higher_from
@@ -34,6 +33,7 @@ pub proof fn height_is_finite(y1: F32, y2: F32, t: F32) {
 
   claim curve_y(y1, y2, t).is_finite()
 
+  // The height is five blends, each of numbers that are finite by then.
   middle = mix(y1, y2, t)
   late = mix(y2, 1.0, t)
   mix_is_finite(y1, y2, t)
@@ -48,11 +48,8 @@ proof fn mix_stays_in_range(from: F32, to: F32, t: F32) {
 
   claim 0.0 <= mix(from, to, t) <= 1.0
 
-  mix_keeps_order(from, to, 1.0, 1.0, t)
-
   // Two roundings fall just short of the next F32 after 1.
-  prove (1.0 - t) + t < 1.00000011920928955078125 by { cases t < 0.00000005 }
-  prove (1.0 - t) + t <= 1.0
+  prove (1.0 - t) + t < 1.00000011920928955078125
 }
 
 pub proof fn height_stays_in_range(y1: F32, y2: F32, t: F32) {
@@ -60,6 +57,7 @@ pub proof fn height_stays_in_range(y1: F32, y2: F32, t: F32) {
 
   claim 0.0 <= curve_y(y1, y2, t) <= 1.0
 
+  // The same five blends, each of numbers that are in range by then.
   middle = mix(y1, y2, t)
   late = mix(y2, 1.0, t)
   mix_stays_in_range(y1, y2, t)

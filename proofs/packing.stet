@@ -25,9 +25,7 @@ proof fn counts_add_up(half: u8, lane: Int, more: Int) {
 
   claim counts_before[half] + more * one_in_each_byte <= u64.max_value()
   claim byte_of(u64(counts_before[half] + more * one_in_each_byte), lane)
-      == byte_of(counts_before[half], lane) + more by {
-    cases more
-  }
+    == byte_of(counts_before[half], lane) + more
 }
 
 proof fn halves_join(mask: u16, lane: Int) {
@@ -41,7 +39,5 @@ proof fn halves_join(mask: u16, lane: Int) {
   } else {
     is_set(mask, lane) == ((high >> (lane - 8)) & 1 == 1)
       and rank(mask, lane) == low.count_ones() + half_rank(high, lane - 8)
-  } by {
-    cases lane
   }
 }
