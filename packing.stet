@@ -97,16 +97,10 @@ pub inline fn Span.size(self) -> Size { @rows * lanes }
 // Whether the masks are those of these fractions, and the rows' places in the block follow each
 // other.
 pub spec fn Span.describes(self, elapsed: [F32]) -> Bool {
-  @size() <= elapsed.size and @describes_rows(elapsed, @rows, @moving_count)
-}
-
-spec fn Span.describes_rows(self, elapsed: [F32], rows: Int, count: Int) -> Bool {
-  require rows <= max_rows, rows * lanes <= elapsed.size
-
-  every row in 0..rows {
+  @size() <= elapsed.size and every row in 0..@rows {
     end = @starts[row] + @moving[row].count_ones()
-    end <= count
-      and (every later in row + 1..rows { end <= @starts[later] })
+    end <= @moving_count
+      and (every later in row + 1..@rows { end <= @starts[later] })
       and every lane in 0..lanes {
         is_set(@moving[row], lane) == (0.0 < elapsed[row * lanes + lane] < 1.0)
       }
@@ -189,22 +183,13 @@ pub inline fn Span.pack(edit self, curves: [Curve], elapsed: [F32], edit block: 
   }
 }
 
-// Whether the first `count` lanes of this row have the heights that their shuffle picks.
-spec fn Span.has_unpacked(
-  self,
-  block: Block,
-  elapsed: [F32],
-  progress: [F32],
-  row: Int,
-  count: Int,
-) -> Bool {
-  require 0 <= row < @rows, count <= lanes, @size() <= elapsed.size, @size() <= progress.size
+// Whether each lane of this row has the height that its shuffle picks.
+spec fn Span.has_unpacked(self, block: Block, elapsed: [F32], progress: [F32], row: Int) -> Bool {
+  require 0 <= row < @rows, @size() <= elapsed.size, @size() <= progress.size
 
-  every at in row * lanes..row * lanes + count {
-    identical(
-      progress[at],
-      with_exact_ends(elapsed[at], block.heights[@starts[row] + @unpacking[at] % 16]),
-    )
+  every at in row * lanes..(row + 1) * lanes {
+    height = block.heights[@starts[row] + @unpacking[at] % lanes]
+    identical(progress[at], with_exact_ends(elapsed[at], height))
   }
 }
 
@@ -212,7 +197,7 @@ spec fn Span.has_unpacked(
 pub inline fn Span.unpack(self, block: Block, elapsed: [F32], edit progress: [F32]) {
   require @size() <= elapsed.size, @size() <= progress.size
 
-  claim every r in 0..@rows { @has_unpacked(block, elapsed, progress, r, lanes) }
+  claim every row in 0..@rows { @has_unpacked(block, elapsed, progress, row) }
 
   for row in 0..@rows {
     start = @starts[row]
@@ -226,35 +211,15 @@ pub inline fn Span.unpack(self, block: Block, elapsed: [F32], edit progress: [F3
   }
 }
 
-// Packing, solving and unpacking together give each animation of the span its own answer.
-pub proof fn round_trip(
-  span: Span,
-  curves: [Curve],
-  elapsed: [F32],
-  packed: Block,
-  solved: Block,
-  progress: [F32],
-) {
-  require span.is_packed(curves, elapsed, packed), span.size() <= progress.size
-  require every at in 0..span.moving_count { identical(solved.heights[at], packed.due(at)) }
-  require every row in 0..span.rows { span.has_unpacked(solved, elapsed, progress, row, lanes) }
-
-  claim model.has_answers(curves, elapsed, progress, span.size())
-
-  prove every i in 0..span.size() {
-    elapsed[i].is_nan() or identical(progress[i], model.answer(curves[i], elapsed[i]))
-  } by {
-    row = i / lanes
-    prove shuffles_fit(span.packing, span.unpacking, row, span.moving[row])
-  }
-}
-
 // Each shuffle is joined from two halves, since tables for whole rows would take 2 MB. This has a
 // loop of its own because a vector is slow to read just after its halves were written.
 inline fn Span.make_shuffles(edit self) {
   claim every row in 0..@rows { shuffles_fit(@packing, @unpacking, row, @moving[row]) }
 
   for row in 0..@rows {
+    // Each store stays inside its own row.
+    invariant every r in 0..row { shuffles_fit(@packing, @unpacking, r, @moving[r]) }
+
     at = row * lanes
     low = u8(@moving[row] & 0xff)
     high = u8(@moving[row] >> 8)

@@ -1,6 +1,30 @@
-// Why a row's shuffles can be joined from the tables' entries for its two halves.
+// Why packing loses no animation's answer, and why a row's shuffles can be joined from the tables'
+// entries for its two halves.
 
 part of packing
+
+// Packing, solving and unpacking together give each animation of the span its own answer.
+pub proof fn round_trip(
+  span: Span,
+  curves: [Curve],
+  elapsed: [F32],
+  packed: Block,
+  solved: Block,
+  progress: [F32],
+) {
+  require span.is_packed(curves, elapsed, packed), span.size() <= progress.size
+  require every at in 0..span.moving_count { identical(solved.heights[at], packed.due(at)) }
+  require every row in 0..span.rows { span.has_unpacked(solved, elapsed, progress, row) }
+
+  claim model.has_answers(curves, elapsed, progress, span.size())
+
+  prove every i in 0..span.size() {
+    elapsed[i].is_nan() or identical(progress[i], model.answer(curves[i], elapsed[i]))
+  } by {
+    row = i / lanes
+    prove shuffles_fit(span.packing, span.unpacking, row, span.moving[row])
+  }
+}
 
 spec fn half_rank(half: u8, lane: Int) -> Int {
   require 0 <= lane < 8
