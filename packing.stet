@@ -153,15 +153,15 @@ pub inline fn Span.measure(edit self, elapsed: [F32]) {
 // Puts the span's moving animations in the block's first lanes, in order.
 pub inline fn Span.pack(edit self, curves: [Curve], elapsed: [F32], edit block: Block) {
   require @size() <= curves.size, @size() <= elapsed.size
-  proved require @describes(elapsed)
 
-  claim @is_packed(curves, elapsed, block)
+  // As a `proved require`, this condition would be proved again by every importer.
+  claim if (old self).describes(elapsed) { @is_packed(curves, elapsed, block) }
 
   @make_shuffles()
 
   // A whole row is put each time, and the next one overwrites the lanes that weren't wanted.
   for row in 0..@rows {
-    invariant @has_packed(curves, elapsed, block, row)
+    invariant if @describes(elapsed) { @has_packed(curves, elapsed, block, row) }
 
     all = Animations.at(curves, elapsed, row * lanes)
     order = @packing.chunk(row, lanes)
