@@ -11,5 +11,6 @@
 3. A curve with a handle outside the animation's time span is refused, so time never doubles back. No curve is refused for overshooting.
 4. An animation follows the curve that its designer drew, overshoot included.
 5. Nothing is ever moved to infinity or to NaN, and nothing overshoots unless one of its handles does.
-6. Twenty thousand animations over several hundred frames finish in seconds, and no curve takes more steps than another.
+6. Twenty thousand animations over several hundred frames finish in seconds. Both batch calls use the vector bisection, and no curve takes more steps than another.
 7. `evaluate` never allocates.
+8. A failure names the first NaN, or the first handle that's at fault. A batch that fails writes nothing.

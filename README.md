@@ -53,13 +53,36 @@ That plays 20,000 animations over 600 frames, 50 times, with about two thirds of
 The true curve passes within a millionth of each answer, both in time and in height. If a handle is taller than 1, the margin in height grows in proportion. Where a curve is vertical, a millionth of the time can be a visible distance: `(1, 0, 0, 1)` gives 0.498 at its midpoint, where the true height is 0.5.
 
 ## What's proved
-- `Curve.new` accepts exactly the curves whose numbers are finite and whose handles are inside the time span, and keeps their numbers unchanged. No other curve can exist.
-- `curve.progress` is exactly 0 at or before the beginning, and exactly 1 at or after the end.
-- Given lists of the same size, neither batch call ever panics, and `evaluate` never allocates. Each fails exactly when a fraction is NaN, and then leaves `progress` as it was.
+Of `Curve.new`:
+- It accepts exactly the curves whose numbers are finite and whose handles are inside the time span, and keeps their numbers unchanged. No other curve can exist.
+- A refusal names a handle that has that fault. If both are at fault, it names the first.
+
+Of both batch calls, given lists of the same size:
+- Each answer is that of `curve.progress`, bit for bit, whatever the batch's size and whatever else is in it. That covers the packing, its shuffles and the division among cores.
+- An answer is exactly 0 at or before the beginning, and exactly 1 at or after the end. So is that of `curve.progress`.
+- They always end, and never panic. Each fails exactly when a fraction is NaN, and then names the first NaN and leaves `progress` as it was.
+
+Of every answer of `curve.progress`, and so of both batch calls (proved.stet):
+- It's finite, however tall the handles are.
+- It's from 0 to 1 if both handles' heights are.
+- A later time never falls earlier on the curve. That's about the point that the bisection finds. The height there may still fall, by the curve's shape or by rounding.
+- The true curve passes within a hundred-thousandth of it, both in time and in height. The margin in height grows with a handle that's taller than 1, and the proof stops at handles of 10^37.
+
+The compiler also checks that `evaluate` never allocates, except in a JavaScript build, and that neither batch call uses the plain version.
+
+### Where the proofs stop
+- They're about the source. They trust the compiler and std, and that a parallel loop gives a plain loop's result.
+- Those in proved.stet start from facts about the bisection's 2^24 - 1 brackets, which the compiler finds by going through them all. So a first check of this folder takes some seconds, and says that `survey` is slow to work out. A program that imports the package doesn't wait for that.
+- The true curve is the textbook formula in F64, `drawn` in model.stet.
+- They say nothing about speed.
+
+## What's checked at run time
+Lists of different sizes are a panic, and so is a NaN that's given to `curve.progress`.
 
 ## What's only tested
-- Both batch calls give the answers of `curve.progress`, bit for bit, and so have the same exact ends. That's tested for every batch size up to 513, with from none to all of the animations moving, and on 12 million answers from each of two optimized builds, with and without AVX-512.
-- The accuracy above, against the textbook formula in F64.
-- A later time never falls earlier on the curve.
-- Every answer is finite, and is from 0 to 1 if both handles' heights are.
-- A failure names the right handle or index.
+- The tighter accuracy above, of a millionth, and any accuracy for handles taller than 10^37.
+- That the real vector instructions and threads give the proved answers. That's tested on 12 million answers from each of two optimized builds, with and without AVX-512, and on no processor but x86-64.
+- Speed, in the same two builds. Twenty thousand animations over 600 frames take under five seconds. Each batch call is at least twice as fast as a loop over `curve.progress`, and `evaluate` saves at least a third of its time when a twentieth are moving.
+- The wording of the failures.
+
+Nothing checks that `evaluate_in_parallel` is faster than `evaluate`, since that depends on having idle cores.
