@@ -102,3 +102,19 @@ test "no part of a parallel batch is written if another has a fraction that isn'
   expect evaluate_in_parallel(curves, elapsed, edit progress) fails NotANumber { index: 3000 }
   expect progress.all(answer => answer == 7.0)
 }
+
+// The formula that README.md gives for placing something. test/readme.sh checks that it's the same.
+fn place(from: F32, to: F32, moved: F32) -> F32 { (1.0 - moved) * from + moved * to }
+
+test "something that slides sideways keeps its height" {
+  ease = Curve.new(0.25, 0.1, 0.25, 1.0)
+  for frame in 0..=60 {
+    expect place(100.0, 100.0, ease.progress(F32(frame) / 60.0)) == 100.0
+  }
+}
+
+test "something that has eased out to its end doesn't step back" {
+  ease_out = Curve.new(0.16, 1.0, 0.3, 1.0)
+  expect place(78.0, 79.0, ease_out.progress(58.0 / 60.0))
+    <= place(78.0, 79.0, ease_out.progress(59.0 / 60.0))
+}
