@@ -118,3 +118,43 @@ test "something that has eased out to its end doesn't step back" {
   expect place(78.0, 79.0, ease_out.progress(58.0 / 60.0))
     <= place(78.0, 79.0, ease_out.progress(59.0 / 60.0))
 }
+
+// Two ends for an animation. They're often whole pixels, and often the same or close together.
+fn sample_ends(edit rng: random.Rng) -> (F32, F32) {
+  from = sample_position(edit rng)
+  to = match rng.below(4) {
+    0 => from
+    1 => from + F32(rng.between(-3, 3))
+    else => sample_position(edit rng)
+  }
+
+  (from, to)
+}
+
+fn sample_position(edit rng: random.Rng) -> F32 {
+  if rng.chance(0.5) { return F32(rng.between(-4000, 4000)) }
+  F32(rng.normal().ldexp(rng.between(-150, 120)))
+}
+
+test "something is placed exactly on each end, and only ever moves toward the second" (seed: u32) {
+  var rng = random.new(seed)
+  for _ in 0..200 {
+    (from, to) = sample_ends(edit rng)
+    moved = samples.fraction(edit rng)
+    path = [0.0, moved, moved.nextafter(1.0), 1.0].map(step => place(from, to, step))
+    expect path[0] == from and path[3] == to
+    expect if from <= to { path.is_sorted() } else { path.reversed().is_sorted() }
+  }
+}
+
+test "an overshoot carries something past its end, unless it has nowhere to go" (seed: u32) {
+  var rng = random.new(seed)
+  for _ in 0..200 {
+    (from, to) = sample_ends(edit rng)
+    by = samples.fraction(edit rng)
+    path = [-by, 0.0, 1.0, 1.0 + by].map(step => place(from, to, step))
+    expect if from <= to { path.is_sorted() } else { path.reversed().is_sorted() }
+  }
+}
+
+expect [F32(-0.5), 0.25, 1.5].map(moved => place(100.0, 300.0, moved)) == [0.0, 150.0, 400.0]
