@@ -28,7 +28,7 @@ fn main() {
 | `evaluate_in_parallel(curves, elapsed, edit progress)` | Does the same, and shares a batch of over 2,560 among the idle cores. It may start threads, and so may allocate. |
 | `curve.progress(elapsed)` | Gives the same answer for one animation, by the plain version. A NaN is a panic. |
 
-To place something, use `(1.0 - moved) * from + moved * to`. That lands exactly on `to`, and `from + moved * (to - from)` may not. Give an animation that has no duration a fraction of 1, since 0 / 0 is NaN.
+To place something, use `if moved == 1.0 { to } else { from + moved * (to - from) }`. That lands exactly on `to`, never steps back as `moved` grows, and keeps a thing still if `from` is `to`. Shorter formulas lose one of those to rounding. Give an animation that has no duration a fraction of 1, since 0 / 0 is NaN.
 
 ## The demo
 It draws three animations in the terminal, and then times 20,000 over 600 frames.
@@ -83,6 +83,7 @@ Lists of different sizes are a panic, and so is a NaN that's given to `curve.pro
 - The tighter accuracy above, of a millionth, and any accuracy for handles taller than 10^37.
 - That the real vector instructions and threads give the proved answers. That's tested on 12 million answers from each of two optimized builds, with and without AVX-512, and on no processor but x86-64.
 - Speed, in the same two builds. Twenty thousand animations over 600 frames take under five seconds. Each batch call is at least twice as fast as a loop over `curve.progress`, and `evaluate` saves at least a third of its time when a twentieth are moving.
+- The formula above for placing something, with ends of up to about 10^36.
 - The wording of the failures.
 
 Nothing checks that `evaluate_in_parallel` is faster than `evaluate`, since that depends on having idle cores.

@@ -104,7 +104,9 @@ test "no part of a parallel batch is written if another has a fraction that isn'
 }
 
 // The formula that README.md gives for placing something. test/readme.sh checks that it's the same.
-fn place(from: F32, to: F32, moved: F32) -> F32 { (1.0 - moved) * from + moved * to }
+fn place(from: F32, to: F32, moved: F32) -> F32 {
+  if moved == 1.0 { to } else { from + moved * (to - from) }
+}
 
 test "something that slides sideways keeps its height" {
   ease = Curve.new(0.25, 0.1, 0.25, 1.0)
