@@ -15,7 +15,7 @@ fn main() {
   elapsed: List<F32> = [0.5, 0.5, 1.0]
   var progress = List.filled(curves.size, F32(0))
 
-  // With many thousands of animations, `evaluate_in_parallel` is faster.
+  // With many thousands of animations and some idle cores, `evaluate_in_parallel` is faster.
   easing.evaluate(curves, elapsed, edit progress)
   for moved in progress { Console.print(moved.to_fixed(3)) }  // 0.802, 1.087 and 1.000
 }
@@ -46,8 +46,9 @@ That plays 20,000 animations over 600 frames, 50 times, with about two thirds of
 | `evaluate_in_parallel` | 19 µs | 35 µs | 44 µs | 2.2 MB |
 
 - `evaluate` takes 58 µs if every animation is moving, and 19 µs if a twentieth are. A batch of a few takes 0.4 µs.
-- `evaluate_in_parallel` uses more processor time in all, and gains nothing over the whole frame if few animations are moving. It also gains less if its threads sleep between frames: with a pause of 4 ms, it saved a fifth of the call.
+- `evaluate_in_parallel` uses more processor time in all, and gains nothing over the whole frame if few animations are moving. It also gains less if its threads sleep between frames: with a pause of 4 ms, it saved a fifth of the call. If other programs keep every core busy, it can be slower than `evaluate`.
 - A development build has no vector instructions, and is far slower.
+- JavaScript has none either, so build for Wasm instead. Under node, 20,000 moving animations take about 15 ms a frame as JavaScript, which is slower than a loop over `curve.progress`, and 0.2 ms as Wasm.
 
 ## Accuracy
 The true curve passes within a millionth of each answer, both in time and in height. If a handle is taller than 1, the margin in height grows in proportion. Where a curve is vertical, a millionth of the time can be a visible distance: `(1, 0, 0, 1)` gives 0.498 at its midpoint, where the true height is 0.5.
@@ -68,7 +69,7 @@ Of every answer of `curve.progress`, and so of both batch calls (proved.stet):
 - A later time never falls earlier on the curve. That's about the point that the bisection finds. The height there may still fall, by the curve's shape or by rounding.
 - The true curve passes within a hundred-thousandth of it, both in time and in height. The margin in height grows with a handle that's taller than 1, and the proof stops at handles of 10^37.
 
-The compiler also checks that `evaluate` never allocates, except in a JavaScript build, and that neither batch call uses the plain version.
+The compiler also checks that neither batch call uses the plain version, and that `evaluate` never allocates. It checks allocation only in this package's own build, and never for JavaScript. To have it checked in your program, put `claim never allocates` on the function that calls `evaluate`.
 
 ### Where the proofs stop
 - They're about the source. They trust the compiler and std, and that a parallel loop gives a plain loop's result.

@@ -63,7 +63,8 @@ fn check_handle(handle: Handle, x: F32, y: F32) fails CurveError {
 }
 
 // Returns how far one animation has moved, by the plain version. `evaluate` gives the same answer,
-// and is faster for more than a handful. proved.stet has more rules that every answer keeps.
+// and is faster for more than a handful if the build has vector instructions. proved.stet has more
+// rules that every answer keeps.
 pub fn Curve.progress(self, elapsed: F32) -> F32 {
   require not elapsed.is_nan()
 
