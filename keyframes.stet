@@ -90,3 +90,77 @@ pub fn Animation.new(
 
 // A NaN fails both comparisons.
 fn is_allowed(value: F32) -> Bool { -max_magnitude <= value <= max_magnitude }
+
+pub type State = waiting | playing | finished
+
+// What one animation shows in a frame.
+pub data Pose { value: F32 = 0.0, state: State = :waiting }
+
+// Returns what this animation shows when the clock has this reading, by the plain version.
+pub fn Animation.at(self, clock: Int) -> Pose {
+  cue = @cue(clock)
+  cue.pose(cue.curve.progress(cue.elapsed))
+}
+
+// All that a pose depends on, apart from the bisection.
+data Cue { state: State, from: F32, to: F32, curve: Curve, elapsed: F32 }
+
+// Every curve gives exactly 1 for a fraction of 1, with no bisection, so any will do here.
+const any_curve = Curve.new(0.0, 0.0, 1.0, 1.0)
+
+// A cue for exactly this value. A fraction of 0 wouldn't do, since -0 + 0 is 0.
+fn Cue.exactly(state: State, value: F32) -> Cue {
+  Cue { state, from: value, to: value, curve: any_curve, elapsed: 1.0 }
+}
+
+fn Cue.pose(self, moved: F32) -> Pose {
+  value = place(@from, @to, moved).clamp(F32.min_value(), F32.max_value())
+  Pose { value, state: @state }
+}
+
+// This is README.md's formula for placing something, as test/readme.sh checks.
+fn place(from: F32, to: F32, moved: F32) -> F32 {
+  if moved == 1.0 { to } else { from + moved * (to - from) }
+}
+
+// Time stays in whole numbers until it's a fraction of one leg, so nothing drifts.
+fn Animation.cue(self, clock: Int) -> Cue {
+  if clock < @start {
+    return Cue.exactly(:waiting, if @is_backward(0) { @last_value() } else { @first_value })
+  }
+
+  // From an early start to a late reading is too far for an Int.
+  gone = u64(i128(clock) - @start)
+  if @passes is :times(count) and gone >= count * @pass_duration {
+    ends_backward = @is_backward(u64(count - 1))
+    return Cue.exactly(:finished, if ends_backward { @first_value } else { @last_value() })
+  }
+
+  pass = gone / u64(@pass_duration)
+  into_pass = Int(gone % u64(@pass_duration))
+  @forward_cue(if @is_backward(pass) { @pass_duration - into_pass } else { into_pass })
+}
+
+// The cue this far into a forward pass. Only a backward pass, as it opens, asks for the very end.
+fn Animation.forward_cue(self, time: Int) -> Cue {
+  index = @ends.partition_point(end => end <= time)
+  from = if index == 0 { @first_value } else { @legs[index - 1].to }
+  begin = if index == 0 { 0 } else { @ends[index - 1] }
+  if time == begin { return Cue.exactly(:playing, from) }
+
+  leg = @legs[index]
+  elapsed = F32(F64(time - begin) / F64(leg.duration))
+  Cue { state: :playing, from, to: leg.to, curve: leg.curve, elapsed }
+}
+
+// Passes are counted from 0.
+fn Animation.is_backward(self, pass: u64) -> Bool {
+  match @direction {
+    :forward => false
+    :backward => true
+    :alternate_from_forward => pass % 2 == 1
+    :alternate_from_backward => pass % 2 == 0
+  }
+}
+
+fn Animation.last_value(self) -> F32 { @legs[@legs.size - 1].to }

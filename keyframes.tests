@@ -1,5 +1,6 @@
 const ms = 1000
 const line = Curve.new(0.0, 0.0, 1.0, 1.0)
+const ease = Curve.new(0.25, 0.1, 0.25, 1.0)
 
 fn leg(duration: Int, to: F32, curve: Curve = line) -> Leg { Leg { duration, curve, to } }
 
@@ -74,4 +75,128 @@ test wording {
   :bad_pass_count           => "the number of passes is outside 1 to a million"
   :bad_start                => "the start is outside -10^18 to 10^18"
   :forever_without_duration => "the animation runs forever, but its pass has no duration"
+}
+
+fn Pose.is_on(self, state: State, value: F32) -> Bool {
+  identical_bits(self, Pose { value, state })
+}
+
+fn Pose.is_about(self, value: F32) -> Bool {
+  @state == :playing and (@value - value).abs() <= 0.002
+}
+
+fn identical_bits(a: Pose, b: Pose) -> Bool {
+  a.state == b.state and a.value.bits() == b.value.bits()
+}
+
+test "an animation waits for its start, and is finished from the instant that it ends" {
+  delayed = Animation.new(1000 * ms, 100.0, [leg(400 * ms, 300.0, ease)])
+  expect delayed.at(999_999).is_on(:waiting, 100.0)
+  expect delayed.at(1000 * ms).is_on(:playing, 100.0)
+  expect delayed.at(1200 * ms).is_about(260.48)
+  expect delayed.at(1_399_999).state == :playing
+  expect delayed.at(1400 * ms).is_on(:finished, 300.0)
+}
+
+const legs_with_a_jump = [leg(100 * ms, 10.0), leg(0, 50.0), leg(300 * ms, 20.0, ease)]
+
+test "a leg of no duration is a jump" {
+  jumping = Animation.new(0, 0.0, legs_with_a_jump)
+  expect jumping.at(50 * ms).is_about(5.0)
+  expect jumping.at(100 * ms).is_on(:playing, 50.0)
+  expect jumping.at(250 * ms).is_about(25.928)
+  expect jumping.at(400 * ms).is_on(:finished, 20.0)
+}
+
+test "a backward pass is the forward one rewound" {
+  rewound = Animation.new(0, 0.0, legs_with_a_jump, direction: :backward)
+  expect rewound.at(-1).is_on(:waiting, 20.0)
+  expect rewound.at(0).is_on(:playing, 20.0)
+  expect rewound.at(150 * ms).is_about(25.928)
+  expect rewound.at(300 * ms).is_on(:playing, 50.0)
+  expect rewound.at(300_001).is_about(10.0)
+  expect rewound.at(400 * ms).is_on(:finished, 0.0)
+}
+
+test "a pass may begin and end with a jump" {
+  legs = [leg(0, 2.0), leg(100, 3.0), leg(0, 4.0)]
+  forward = Animation.new(0, 1.0, legs)
+  expect forward.at(-1).is_on(:waiting, 1.0)
+  expect forward.at(0).is_on(:playing, 2.0)
+  expect forward.at(99).is_about(2.99)
+  expect forward.at(100).is_on(:finished, 4.0)
+
+  backward = Animation.new(0, 1.0, legs, direction: :backward)
+  expect backward.at(0).is_on(:playing, 4.0)
+  expect backward.at(1).is_about(2.99)
+  expect backward.at(99).is_about(2.01)
+  expect backward.at(100).is_on(:finished, 1.0)
+}
+
+fn three_passes(direction: Direction) -> Animation {
+  Animation.new(0, 0.0, [leg(400 * ms, 100.0, ease)], :times(3), direction)
+}
+
+test "passes may alternate, and the instant between two belongs to the later" {
+  swinging = three_passes(:alternate_from_forward)
+  expect swinging.at(100 * ms).is_about(40.851)
+  expect identical_bits(swinging.at(700 * ms), swinging.at(100 * ms))
+  expect identical_bits(swinging.at(900 * ms), swinging.at(100 * ms))
+  expect swinging.at(400 * ms).is_on(:playing, 100.0)
+  expect swinging.at(500 * ms).is_about(96.046)
+  expect swinging.at(800 * ms).is_on(:playing, 0.0)
+  expect swinging.at(1200 * ms).is_on(:finished, 100.0)
+  expect three_passes(:forward).at(400 * ms).is_on(:playing, 0.0)
+  expect three_passes(:alternate_from_backward).at(-1).is_on(:waiting, 100.0)
+  expect three_passes(:alternate_from_backward).at(1200 * ms).is_on(:finished, 0.0)
+}
+
+test "a spinner that has run for ages hasn't drifted" {
+  ancient = Animation.new(-1_000_000_000_000_000_000, 0.0, [leg(1000 * ms, 360.0)], :forever)
+  fresh = Animation.new(0, 0.0, [leg(1000 * ms, 360.0)], :forever)
+  expect ancient.at(Int.max_value()).is_about(279.291)
+  expect identical_bits(ancient.at(Int.max_value()), fresh.at(775_807))
+  expect ancient.at(Int.min_value()).is_on(:waiting, 0.0)
+}
+
+test "passes still alternate when more have gone by than an Int can count" {
+  start = -1_000_000_000_000_000_000
+  blinking = Animation.new(start, 0.0, [leg(1, 1.0)], :forever, :alternate_from_forward)
+  expect blinking.at(Int.max_value() - 1).is_on(:playing, 0.0)
+  expect blinking.at(Int.max_value()).is_on(:playing, 1.0)
+}
+
+test "an animation of no duration goes straight from waiting to finished" {
+  instant = Animation.new(70 * ms, 5.0, [leg(0, 9.0)], :times(3))
+  expect instant.at(69_999).is_on(:waiting, 5.0)
+  expect instant.at(70 * ms).is_on(:finished, 9.0)
+
+  there_and_back = Animation.new(70 * ms, 5.0, [leg(0, 9.0)], :times(2), :alternate_from_forward)
+  expect there_and_back.at(70 * ms).is_on(:finished, 5.0)
+}
+
+test "an overshoot stops at the largest finite number" {
+  bouncy = Curve.new(0.34, 1.56, 0.64, 1.0)
+  expect Animation.new(0, 0.0, [leg(100 * ms, 100.0, bouncy)]).at(50 * ms).is_about(108.74)
+
+  tall = Curve.new(0.3, 1e30, 0.7, 1e30)
+  falling = Animation.new(0, 0.0, [leg(100 * ms, -1e20, tall)])
+  expect falling.at(50 * ms).is_on(:playing, F32.min_value())
+  expect falling.at(100 * ms).is_on(:finished, -1e20)
+
+  rising = Animation.new(0, 0.0, [leg(100 * ms, 1e20, tall)])
+  expect rising.at(50 * ms).is_on(:playing, F32.max_value())
+  expect Animation.new(0, 7.0, [leg(100 * ms, 7.0, tall)]).at(50 * ms).is_on(:playing, 7.0)
+}
+
+test "the latest and longest animation ends on time" {
+  start = 1_000_000_000_000_000_000
+  longest = Animation.new(start, 0.0, [leg(1_000_000_000_000, 1.0)], :times(1_000_000))
+  expect longest.at(2 * start - 1).state == :playing
+  expect longest.at(2 * start).is_on(:finished, 1.0)
+}
+
+test "a given value of -0 keeps its sign" {
+  zeros = Animation.new(0, -0.0, [leg(10, 1.0), leg(10, -0.0), leg(10, 1.0), leg(10, -0.0)])
+  expect zeros.at(each(-1, 0, 20, 40)).value.bits() == F32(-0.0).bits()
 }
