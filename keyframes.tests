@@ -1,3 +1,6 @@
+import random
+import ./test/samples
+
 const ms = 1000
 const line = Curve.new(0.0, 0.0, 1.0, 1.0)
 const ease = Curve.new(0.25, 0.1, 0.25, 1.0)
@@ -199,4 +202,86 @@ test "the latest and longest animation ends on time" {
 test "a given value of -0 keeps its sign" {
   zeros = Animation.new(0, -0.0, [leg(10, 1.0), leg(10, -0.0), leg(10, 1.0), leg(10, -0.0)])
   expect zeros.at(each(-1, 0, 20, 40)).value.bits() == F32(-0.0).bits()
+}
+
+// A slow model, from the rules' words. It steps through every pass and leg that has gone by.
+fn expected_pose(animation: Animation, clock: Int) -> Pose {
+  values: List<F32> = [animation.first_value] + animation.legs.map(item => item.to)
+  (first, last) = (values[0], values[values.size - 1])
+  length = animation.legs.sum(item => item.duration)
+  alternates = animation.direction is :alternate_from_forward | :alternate_from_backward
+  var is_rewound = animation.direction is :backward | :alternate_from_backward
+  if clock < animation.start {
+    return Pose { value: if is_rewound { last } else { first }, state: :waiting }
+  }
+
+  var time = clock - animation.start, passes_done = 0
+  while time >= length {
+    time -= length
+    passes_done += 1
+    if animation.passes == :times(passes_done) {
+      return Pose { value: if is_rewound { first } else { last }, state: :finished }
+    }
+
+    if alternates { is_rewound = not is_rewound }
+  }
+
+  if is_rewound { time = length - time }
+  for i, item in animation.legs {
+    if time < item.duration {
+      return Pose { value: expected_value(values[i], item, time), state: :playing }
+    }
+
+    time -= item.duration
+  }
+
+  Pose { value: last, state: :playing }
+}
+
+fn expected_value(from: F32, along: Leg, time: Int) -> F32 {
+  if time == 0 { return from }
+  moved = along.curve.progress(F32(F64(time) / F64(along.duration)))
+  value = if moved == 1.0 { along.to } else { from + moved * (along.to - from) }
+  if value.is_finite() { value } else if value > 0.0 { F32.max_value() } else { F32.min_value() }
+}
+
+test "a short animation agrees with the model at every microsecond" (seed: u32) {
+  var rng = random.new(seed)
+  for _ in 0..10 {
+    animation = samples.animation(edit rng, rng.between(-20, 20), 5)
+    for clock in animation.start - 2..animation.start + 5 * animation.pass_duration + 2 {
+      expect identical_bits(animation.at(clock), expected_pose(animation, clock))
+    }
+  }
+}
+
+test "a long animation agrees with the model, wherever the clock is scrubbed to" (seed: u32) {
+  var rng = random.new(seed)
+  for _ in 0..200 {
+    animation = samples.animation(edit rng, rng.between(-max_start, max_start), 1 << rng.below(37))
+    clock = animation.start + rng.between(-2, 5 * animation.pass_duration)
+    expect identical_bits(animation.at(clock), expected_pose(animation, clock))
+  }
+}
+
+test "shifting an animation's start and the clock equally changes nothing" (seed: u32) {
+  var rng = random.new(seed)
+  for _ in 0..200 {
+    early = samples.animation(edit rng, 0, 1 << rng.below(37))
+    shift = rng.between(-max_start, max_start)
+    late = Animation.new(shift, early.first_value, early.legs, early.passes, early.direction)
+    clock = rng.between(-2, 5 * early.pass_duration)
+    expect identical_bits(late.at(clock + shift), early.at(clock))
+  }
+}
+
+test "a value stays between its leg's two values unless a handle overshoots" (seed: u32) {
+  var rng = random.new(seed)
+  for _ in 0..200 {
+    (from, to) = (samples.value(edit rng), samples.value(edit rng))
+    duration = 1 << rng.below(40)
+    gentle = Animation.new(0, from, [leg(duration, to, samples.gentle_curve(edit rng))])
+    time = (F64(samples.fraction(edit rng)) * F64(duration)).to_int_clamped(0, duration)
+    expect min(from, to) <= gentle.at(time).value <= max(from, to)
+  }
 }
