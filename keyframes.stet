@@ -4,6 +4,8 @@
 pub module
 
 import ./easing { Curve }
+import ./plain
+import ./vector
 
 // The distance between any two values is then finite.
 const max_magnitude: F32 = 1e36
@@ -100,6 +102,61 @@ pub data Pose { value: F32 = 0.0, state: State = :waiting }
 pub fn Animation.at(self, clock: Int) -> Pose {
   cue = @cue(clock)
   cue.pose(cue.curve.progress(cue.elapsed))
+}
+
+// When a toolkit should next ask for a frame.
+pub type NextFrame = now | at(Int) | not_needed
+
+// `play` works on this many animations at a time, so that its scratch space fits on the stack.
+const group_size = 512
+
+// Sets `poses[i]` to what `animations[i]` shows when the clock has this reading. Another frame is
+// needed now if any is playing, or else at the earliest start of those that are waiting.
+pub fn play(animations: [Animation], clock: Int, edit poses: [Pose]) -> NextFrame {
+  require poses.size == animations.size
+
+  claim never allocates
+  claim never uses plain.progress
+
+  var at: Size = 0
+  while at < animations.size {
+    end = min(at + group_size, animations.size)
+    play_group(animations[at..end], clock, edit poses[at..end])
+    at = end
+  }
+
+  next_frame(animations, poses)
+}
+
+fn play_group(animations: [Animation], clock: Int, edit poses: [Pose]) {
+  require animations.size <= group_size, poses.size == animations.size
+
+  count = animations.size
+  var cues = [Cue.exactly(:waiting, 0.0); group_size], curves = [any_curve; group_size]
+  var elapsed = [F32(0); group_size], progress = [F32(0); group_size]
+  for i in 0..count {
+    cue = animations[i].cue(clock)
+    (cues[i], curves[i], elapsed[i]) = (cue, cue.curve, cue.elapsed)
+  }
+
+  vector.evaluate(curves[..count], elapsed[..count], edit progress[..count])
+  for i in 0..count { poses[i] = cues[i].pose(progress[i]) }
+}
+
+fn next_frame(animations: [Animation], poses: [Pose]) -> NextFrame {
+  require poses.size == animations.size
+
+  var earliest: Int? = none
+  for i, pose in poses {
+    start = animations[i].start
+    match pose.state {
+      :playing => return :now
+      :waiting => earliest = min(start, earliest else start)
+      :finished => {}
+    }
+  }
+
+  if earliest is some(start) { :at(start) } else { :not_needed }
 }
 
 // All that a pose depends on, apart from the bisection.

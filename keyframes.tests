@@ -285,3 +285,56 @@ test "a value stays between its leg's two values unless a handle overshoots" (se
     expect min(from, to) <= gentle.at(time).value <= max(from, to)
   }
 }
+
+fn frame_of(animations: [Animation], clock: Int) -> (List<Pose>, NextFrame) {
+  var poses = List.filled(animations.size, Pose { value: F32.nan() })
+  next = play(animations, clock, edit poses)
+  (poses, next)
+}
+
+test "a frame says when the next one is needed, and may be asked for again" {
+  batch = [0, 500 * ms, 300 * ms].map(start => Animation.new(start, 0.0, [leg(100 * ms, 1.0)]))
+  var poses = List.filled(3, Pose {})
+  expect play(batch, 50 * ms, edit poses) == :now
+  first_time = copy poses
+  expect poses.map(pose => pose.state) == [:playing, :waiting, :waiting]
+  expect play(batch, 100 * ms, edit poses) == :at(300 * ms)
+  expect play(batch, 400 * ms, edit poses) == :at(500 * ms)
+  expect play(batch, 600 * ms, edit poses) == :not_needed
+  expect play(batch, 50 * ms, edit poses) == :now
+  expect poses == first_time
+}
+
+expect frame_of([], each(Int.min_value(), 0, Int.max_value())).1 == :not_needed
+
+test "the animation that needs the next frame may be anywhere in a large batch" {
+  at = each(0, group_size - 1, group_size, 2 * group_size)
+  batch = List.filled_by(2 * group_size + 1, i => {
+    Animation.new(if i == at { 100 } else { 200 + i }, 0.0, [leg(10, 1.0)])
+  })
+
+  expect frame_of(batch, 0).1 == :at(100)
+  expect frame_of(batch, 100).1 == :now
+  expect frame_of(batch, 110).1 == :at(if at == 0 { 201 } else { 200 })
+}
+
+test "a batch of any size gives what each animation gives alone" {
+  size = each(1, 17, group_size - 1, group_size, group_size + 1, 2 * group_size + 100)
+  clock = each(Int.min_value(), -900, 0, 1500, Int.max_value())
+  var rng = random.new(size)
+  batch = List.filled_by(size, _ => samples.animation(edit rng, rng.between(-1000, 1000), 100))
+  (poses, _) = frame_of(batch, clock)
+  for i, pose in poses {
+    expect identical_bits(pose, batch[i].at(clock)) and pose.value.is_finite()
+  }
+}
+
+test "a toolkit that sleeps when it's told to misses no change" (seed: u32) {
+  var rng = random.new(seed)
+  batch = List.filled_by(4, _ => samples.animation(edit rng, rng.below(100), 2))
+  var shown = List.filled(4, Pose {}), next = NextFrame.now
+  for clock in -5..170 {
+    if next == :now or next == :at(clock) { next = play(batch, clock, edit shown) }
+    for i, pose in shown { expect identical_bits(pose, expected_pose(batch[i], clock)) }
+  }
+}
