@@ -52,9 +52,15 @@ fn height(edit rng: Rng) -> F32 {
   }
 }
 
-// An animation of up to eight legs, each of which lasts up to `longest_leg`. Some are jumps.
-pub fn animation(edit rng: Rng, start: Int, longest_leg: Int) -> Animation {
-  legs = List.filled_by(1 + rng.below(8), _ => Leg {
+// An animation whose legs each last up to `longest_leg`. Some are jumps. Without a `leg_count`, it
+// has 1 to 8.
+pub fn animation(
+  edit rng: Rng,
+  start: Int,
+  longest_leg: Int,
+  leg_count: Size? = none,
+) -> Animation {
+  legs = List.filled_by(leg_count else (1 + rng.below(8)), _ => Leg {
     duration: if rng.chance(0.25) { 0 } else { 1 + rng.below(longest_leg) },
     curve: if rng.chance(0.5) { gentle_curve(edit rng) } else { curve(edit rng) },
     to: value(edit rng),
