@@ -5,6 +5,7 @@ pub module
 
 import ./easing { Curve }
 import ./plain
+import ./timeline { is_in_range, time_before }
 import ./vector
 
 // The distance between any two values is then finite.
@@ -34,6 +35,13 @@ pub type Animation {
   // How far into a forward pass each leg ends, so that a frame can find its leg by binary search.
   ends: List<Int>,
 }
+  claim @legs.size > 0 and @ends.size == @legs.size
+  claim is_in_range(@first_value)
+  claim every leg in @legs { is_in_range(leg.to) and leg.duration >= 0 }
+  claim every i in 0..@legs.size { @ends[i] == time_before(@legs, i + 1) }
+  claim @pass_duration == timeline.duration(@legs) and 0 <= @pass_duration <= max_pass_duration
+  claim if @passes is :times(count) { 1 <= count <= max_passes } else { @pass_duration > 0 }
+  claim -max_start <= @start <= max_start
 
 // Why an animation was refused. The first of these that applies is the one given, and a number is
 // the index of the first leg that has that fault.
@@ -72,13 +80,29 @@ pub fn Animation.new(
   passes: Passes = :times(1),
   direction: Direction = :forward,
 ) -> Animation fails AnimationError {
+  spec fault = timeline.first_fault(start, first_value, legs, passes)
+
+  claim never panics
+  claim terminates
+  claim succeeds == (fault is none)
+  claim if fails error { fault == error }
+  claim if succeeds {
+    identical(
+      (result.start, result.first_value, result.legs[..], result.passes, result.direction),
+      (start, first_value, legs, passes, direction),
+    )
+  }
+
   if legs.is_empty() { fail :no_legs }
   if not is_allowed(first_value) { fail :bad_first_value }
   if legs.find_where(leg => not is_allowed(leg.to)) is some(index) { fail :bad_leg_value(index) }
   if legs.find_where(leg => leg.duration < 0) is some(index) { fail :negative_duration(index) }
 
   var ends = List<Int>(), pass_duration = 0
-  for leg in legs {
+  for index, leg in legs {
+    invariant pass_duration == time_before(legs, index) and 0 <= pass_duration <= max_pass_duration
+    invariant ends.size == index and every i in 0..index { ends[i] == time_before(legs, i + 1) }
+
     if leg.duration > max_pass_duration - pass_duration { fail :pass_too_long }
     pass_duration += leg.duration
     ends.push(pass_duration)
