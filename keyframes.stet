@@ -5,7 +5,7 @@ pub module
 
 import ./easing { Curve }
 import ./plain
-import ./timeline { is_in_range, time_before }
+import ./timeline { is_in_range, is_next_frame, time_before }
 import ./vector
 
 // The distance between any two values is then finite.
@@ -124,6 +124,9 @@ pub data Pose { value: F32 = 0.0, state: State = :waiting }
 
 // Returns what this animation shows when the clock has this reading, by the plain version.
 pub fn Animation.at(self, clock: Int) -> Pose {
+  claim never panics
+  claim terminates
+
   cue = @cue(clock)
   cue.pose(cue.curve.progress(cue.elapsed))
 }
@@ -139,11 +142,19 @@ const group_size = 512
 pub fn play(animations: [Animation], clock: Int, edit poses: [Pose]) -> NextFrame {
   require poses.size == animations.size
 
+  claim never panics
+  claim terminates
   claim never allocates
   claim never uses plain.progress
+  claim never uses vector.evaluate_in_parallel
+  claim every i in 0..animations.size { identical(poses[i], animations[i].at(clock)) }
+  claim is_next_frame(result, animations, poses)
 
   var at: Size = 0
   while at < animations.size {
+    invariant at <= animations.size
+    invariant every i in 0..at { identical(poses[i], animations[i].at(clock)) }
+
     end = min(at + group_size, animations.size)
     play_group(animations[at..end], clock, edit poses[at..end])
     at = end
@@ -155,10 +166,18 @@ pub fn play(animations: [Animation], clock: Int, edit poses: [Pose]) -> NextFram
 fn play_group(animations: [Animation], clock: Int, edit poses: [Pose]) {
   require animations.size <= group_size, poses.size == animations.size
 
+  claim every i in 0..animations.size { identical(poses[i], animations[i].at(clock)) }
+
   count = animations.size
   var cues = [Cue.exactly(:waiting, 0.0); group_size], curves = [any_curve; group_size]
   var elapsed = [F32(0); group_size], progress = [F32(0); group_size]
   for i in 0..count {
+    invariant every k in 0..i {
+      identical(cues[k], animations[k].cue(clock))
+        and identical((curves[k], elapsed[k]), (cues[k].curve, cues[k].elapsed))
+        and not elapsed[k].is_nan()
+    }
+
     cue = animations[i].cue(clock)
     (cues[i], curves[i], elapsed[i]) = (cue, cue.curve, cue.elapsed)
   }
@@ -170,8 +189,19 @@ fn play_group(animations: [Animation], clock: Int, edit poses: [Pose]) {
 fn next_frame(animations: [Animation], poses: [Pose]) -> NextFrame {
   require poses.size == animations.size
 
+  claim is_next_frame(result, animations, poses)
+
   var earliest: Int? = none
   for i, pose in poses {
+    invariant every k in 0..i { poses[k].state != :playing }
+    invariant every k in 0..i {
+      if poses[k].state == :waiting { earliest is some(time) and time <= animations[k].start }
+    }
+
+    invariant if earliest is some(time) {
+      any k in 0..i { poses[k].state == :waiting and time == animations[k].start }
+    }
+
     start = animations[i].start
     match pose.state {
       :playing => return :now
@@ -206,6 +236,8 @@ fn place(from: F32, to: F32, moved: F32) -> F32 {
 
 // Time stays in whole numbers until it's a fraction of one leg, so nothing drifts.
 fn Animation.cue(self, clock: Int) -> Cue {
+  claim not result.elapsed.is_nan()
+
   if clock < @start {
     return Cue.exactly(:waiting, if @is_backward(0) { @last_value() } else { @first_value })
   }
@@ -224,6 +256,10 @@ fn Animation.cue(self, clock: Int) -> Cue {
 
 // The cue this far into a forward pass. Only a backward pass, as it opens, asks for the very end.
 fn Animation.forward_cue(self, time: Int) -> Cue {
+  require 0 <= time <= @pass_duration
+
+  claim not result.elapsed.is_nan()
+
   index = @ends.partition_point(end => end <= time)
   from = if index == 0 { @first_value } else { @legs[index - 1].to }
   begin = if index == 0 { 0 } else { @ends[index - 1] }

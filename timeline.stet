@@ -2,7 +2,7 @@
 // whole numbers never overflow. It reads only what a caller gave, and shares no helper or limit
 // with keyframes.stet.
 
-import ./keyframes { Animation, AnimationError, Leg, Passes }
+import ./keyframes { Animation, AnimationError, Leg, NextFrame, Passes, Pose }
 
 // How far into a forward pass this leg begins. One past the last leg gives the pass's duration.
 pub spec fn time_before(legs: [Leg], index: Int) -> Int {
@@ -31,4 +31,18 @@ pub spec fn first_fault(
   if start.abs() > 1_000_000_000_000_000_000 { return :bad_start }
   if passes is :forever and duration(legs) == 0 { return :forever_without_duration }
   none
+}
+
+// Whether this is when the next frame is needed, after one in which the animations had these poses.
+pub spec fn is_next_frame(next: NextFrame, animations: [Animation], poses: [Pose]) -> Bool {
+  require poses.size == animations.size
+
+  match next {
+    :now => any pose in poses { pose.state == :playing }
+    :at(time) => (any i, pose in poses { pose.state == :waiting and animations[i].start == time })
+      and every i, pose in poses {
+        pose.state == :finished or (pose.state == :waiting and time <= animations[i].start)
+      }
+    :not_needed => every pose in poses { pose.state == :finished }
+  }
 }
