@@ -1,11 +1,16 @@
-// What holds of every answer. Each law is about `curve.progress`, and so about both batch calls,
-// which are proved to give the same bits. No program needs to import this.
+// What holds of every answer. Each law is about `curve.progress` or `animation.at`, and so about
+// the batch calls, which are proved to give the same bits. No program needs to import this.
 
 import ./easing { Curve }
+import ./keyframes { Animation }
 import ./model
 import ./proofs/accuracy
 import ./proofs/brackets
 import ./proofs/heights
+import ./timeline {
+  duration, forward_time, has_ended, is_backward, is_in_leg, is_moment, last_value, time_before,
+  value_along, value_before,
+}
 
 // The point of the curve at which an animation is, from 0 at its beginning to 1 at its end.
 spec fn position(curve: Curve, elapsed: F32) -> F32 {
@@ -70,4 +75,88 @@ pub proof fn only_a_handle_overshoots(curve: Curve, elapsed: F32) {
 
   brackets.parameter_is_inside(curve.x1, curve.x2, elapsed)
   heights.height_stays_in_range(curve.y1, curve.y2, model.parameter(curve.x1, curve.x2, elapsed))
+}
+
+// The rest are about keyframed animations.
+
+pub proof fn state_follows_the_clock(animation: Animation, clock: Int) {
+  spec state = animation.at(clock).state
+
+  claim (state == :waiting) == (clock < animation.start)
+  claim (state == :finished) == has_ended(animation, clock)
+}
+
+pub proof fn waits_on_its_beginning(animation: Animation, clock: Int) {
+  require clock < animation.start
+
+  claim identical(
+    animation.at(clock).value,
+    if is_backward(animation, 0) { last_value(animation) } else { animation.first_value },
+  )
+}
+
+pub proof fn rests_on_its_end(animation: Animation, clock: Int) {
+  require has_ended(animation, clock)
+
+  claim if animation.passes is :times(count) {
+    identical(
+      animation.at(clock).value,
+      if is_backward(animation, count - 1) { animation.first_value } else { last_value(animation) },
+    )
+  }
+}
+
+pub proof fn follows_its_leg(
+  animation: Animation,
+  clock: Int,
+  pass: Int,
+  into_pass: Int,
+  index: Int,
+) {
+  spec time = forward_time(animation, pass, into_pass)
+
+  require is_moment(animation, clock, pass, into_pass), is_in_leg(animation.legs, time, index)
+
+  claim identical(
+    animation.at(clock).value,
+    value_along(
+      value_before(animation, index),
+      animation.legs[index],
+      time - time_before(animation.legs, index),
+    ),
+  )
+}
+
+pub proof fn backward_pass_opens_on_the_last_value(animation: Animation, clock: Int, pass: Int) {
+  require is_moment(animation, clock, pass, 0), is_backward(animation, pass)
+
+  claim identical(animation.at(clock).value, last_value(animation))
+}
+
+pub proof fn shifting_changes_nothing(
+  early: Animation,
+  late: Animation,
+  early_clock: Int,
+  late_clock: Int,
+) {
+  require identical((early.first_value, early.legs), (late.first_value, late.legs))
+  require early.passes == late.passes, early.direction == late.direction
+  require early_clock - early.start == late_clock - late.start
+
+  claim identical(early.at(early_clock), late.at(late_clock))
+}
+
+pub proof fn passes_repeat(
+  animation: Animation,
+  clock: Int,
+  pass: Int,
+  other_clock: Int,
+  other_pass: Int,
+  into_pass: Int,
+) {
+  require is_moment(animation, clock, pass, into_pass)
+  require is_moment(animation, other_clock, other_pass, into_pass)
+  require is_backward(animation, pass) == is_backward(animation, other_pass)
+
+  claim identical(animation.at(clock), animation.at(other_clock))
 }

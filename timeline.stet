@@ -3,6 +3,7 @@
 // with keyframes.stet.
 
 import ./keyframes { Animation, AnimationError, Leg, NextFrame, Passes, Pose }
+import ./model
 
 // How far into a forward pass this leg begins. One past the last leg gives the pass's duration.
 pub spec fn time_before(legs: [Leg], index: Int) -> Int {
@@ -45,4 +46,57 @@ pub spec fn is_next_frame(next: NextFrame, animations: [Animation], poses: [Pose
       }
     :not_needed => every pose in poses { pose.state == :finished }
   }
+}
+
+// The value that this leg begins from. One past the last leg gives the last value.
+pub spec fn value_before(animation: Animation, index: Int) -> F32 {
+  require 0 <= index <= animation.legs.size
+
+  if index == 0 { animation.first_value } else { animation.legs[index - 1].to }
+}
+
+pub spec fn last_value(animation: Animation) -> F32 { value_before(animation, animation.legs.size) }
+
+// Passes are counted from 0.
+pub spec fn is_backward(animation: Animation, pass: Int) -> Bool {
+  begins_backward = animation.direction is :backward | :alternate_from_backward
+  alternates = animation.direction is :alternate_from_forward | :alternate_from_backward
+  begins_backward != (alternates and pass % 2 != 0)
+}
+
+pub spec fn has_ended(animation: Animation, clock: Int) -> Bool {
+  animation.passes is :times(count) and clock >= animation.start + count * duration(animation.legs)
+}
+
+// Whether the clock is this far into this pass. The instant between two belongs to the later.
+pub spec fn is_moment(animation: Animation, clock: Int, pass: Int, into_pass: Int) -> Bool {
+  pass >= 0
+    and (if animation.passes is :times(count) { pass < count })
+    and 0 <= into_pass < duration(animation.legs)
+    and clock == animation.start + pass * duration(animation.legs) + into_pass
+}
+
+// The time in a forward pass that shows what this moment does.
+pub spec fn forward_time(animation: Animation, pass: Int, into_pass: Int) -> Int {
+  if is_backward(animation, pass) { duration(animation.legs) - into_pass } else { into_pass }
+}
+
+// Whether this time of a forward pass is in this leg. The instant between two belongs to the later.
+pub spec fn is_in_leg(legs: [Leg], time: Int, index: Int) -> Bool {
+  0 <= index < legs.size and time_before(legs, index) <= time < time_before(legs, index + 1)
+}
+
+// The value once this much of a leg has gone by.
+pub spec fn value_along(from: F32, leg: Leg, gone: Int) -> F32 {
+  require 0 <= gone < leg.duration
+
+  if gone == 0 { return from }
+  placed(from, leg.to, model.answer(leg.curve, F32(F64(gone) / F64(leg.duration))))
+}
+
+pub spec fn placed(from: F32, to: F32, moved: F32) -> F32 {
+  value = if moved == 1.0 { to } else { from + moved * (to - from) }
+  if value > F32.max_value() { return F32.max_value() }
+  if value < F32.min_value() { return F32.min_value() }
+  value
 }
