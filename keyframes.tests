@@ -338,3 +338,16 @@ test "a toolkit that sleeps when it's told to misses no change" (seed: u32) {
     for i, pose in shown { expect identical_bits(pose, expected_pose(batch[i], clock)) }
   }
 }
+
+// proved.stet leaves out values that differ by less than 10^-30.
+test "a value stays between two that are almost the same" (seed: u32) {
+  var rng = random.new(seed)
+  for _ in 0..500 {
+    exponent = rng.between(-150, -90)
+    from = F32(rng.normal().ldexp(exponent))
+    to = F32(rng.normal().ldexp(exponent - rng.below(4)))
+    for moved in [samples.fraction(edit rng), F32(1).nextafter(0.0)] {
+      expect min(from, to) <= place(from, to, moved) <= max(from, to)
+    }
+  }
+}

@@ -7,6 +7,7 @@ import ./model
 import ./proofs/accuracy
 import ./proofs/brackets
 import ./proofs/heights
+import ./proofs/placing
 import ./timeline {
   duration, forward_time, has_ended, is_backward, is_in_leg, is_moment, last_value, time_before,
   value_along, value_before,
@@ -77,7 +78,8 @@ pub proof fn only_a_handle_overshoots(curve: Curve, elapsed: F32) {
   heights.height_stays_in_range(curve.y1, curve.y2, model.parameter(curve.x1, curve.x2, elapsed))
 }
 
-// The rest are about keyframed animations.
+// The rest are about keyframed animations. A pass's number is a u64, since more can go by than an
+// Int can count.
 
 pub proof fn state_follows_the_clock(animation: Animation, clock: Int) {
   spec state = animation.at(clock).state
@@ -109,7 +111,7 @@ pub proof fn rests_on_its_end(animation: Animation, clock: Int) {
 pub proof fn follows_its_leg(
   animation: Animation,
   clock: Int,
-  pass: Int,
+  pass: u64,
   into_pass: Int,
   index: Int,
 ) {
@@ -127,7 +129,7 @@ pub proof fn follows_its_leg(
   )
 }
 
-pub proof fn backward_pass_opens_on_the_last_value(animation: Animation, clock: Int, pass: Int) {
+pub proof fn backward_pass_opens_on_the_last_value(animation: Animation, clock: Int, pass: u64) {
   require is_moment(animation, clock, pass, 0), is_backward(animation, pass)
 
   claim identical(animation.at(clock).value, last_value(animation))
@@ -149,9 +151,9 @@ pub proof fn shifting_changes_nothing(
 pub proof fn passes_repeat(
   animation: Animation,
   clock: Int,
-  pass: Int,
+  pass: u64,
   other_clock: Int,
-  other_pass: Int,
+  other_pass: u64,
   into_pass: Int,
 ) {
   require is_moment(animation, clock, pass, into_pass)
@@ -159,4 +161,74 @@ pub proof fn passes_repeat(
   require is_backward(animation, pass) == is_backward(animation, other_pass)
 
   claim identical(animation.at(clock), animation.at(other_clock))
+}
+
+// This goes through every case of the laws above, so it also shows that they leave none out.
+pub proof fn every_value_is_finite(animation: Animation, clock: Int) {
+  claim animation.at(clock).value.is_finite()
+
+  length = duration(animation.legs)
+  if clock < animation.start {
+    waits_on_its_beginning(animation, clock)
+  } else if has_ended(animation, clock) {
+    rests_on_its_end(animation, clock)
+  } else {
+    pass = u64((clock - animation.start) / length)
+    into_pass = (clock - animation.start) % length
+    prove if animation.passes is :times(count) { pass < count }
+    prove is_moment(animation, clock, pass, into_pass)
+    time = forward_time(animation, pass, into_pass)
+    if time == length {
+      backward_pass_opens_on_the_last_value(animation, clock, pass)
+    } else {
+      index = timeline.leg_at(animation.legs, time, animation.legs.size)
+      leg = animation.legs[index]
+      elapsed = timeline.fraction(time - time_before(animation.legs, index), leg)
+      follows_its_leg(animation, clock, pass, into_pass, index)
+      every_answer_is_finite(leg.curve, elapsed)
+      placing.is_finite(value_before(animation, index), leg.to, leg.curve.progress(elapsed))
+    }
+  }
+}
+
+pub proof fn legs_meet_on_a_given_value(
+  animation: Animation,
+  clock: Int,
+  pass: u64,
+  into_pass: Int,
+  index: Int,
+) {
+  require is_moment(animation, clock, pass, into_pass), 0 <= index <= animation.legs.size
+  require forward_time(animation, pass, into_pass) == time_before(animation.legs, index)
+
+  claim any given in index..=animation.legs.size {
+    identical(animation.at(clock).value, value_before(animation, given))
+      and time_before(animation.legs, given) == time_before(animation.legs, index)
+  }
+}
+
+pub proof fn stays_between_its_values(
+  animation: Animation,
+  clock: Int,
+  pass: u64,
+  into_pass: Int,
+  index: Int,
+) {
+  require is_moment(animation, clock, pass, into_pass)
+  require is_in_leg(animation.legs, forward_time(animation, pass, into_pass), index)
+
+  spec leg = animation.legs[index]
+  spec from = value_before(animation, index)
+  spec value = animation.at(clock).value
+
+  require 0.0 <= leg.curve.y1 <= 1.0, 0.0 <= leg.curve.y2 <= 1.0
+  require from == leg.to or (leg.to - from).abs() >= 1e-30
+
+  claim from <= value <= leg.to or leg.to <= value <= from
+
+  spec gone = forward_time(animation, pass, into_pass) - time_before(animation.legs, index)
+  spec elapsed = timeline.fraction(gone, leg)
+  follows_its_leg(animation, clock, pass, into_pass, index)
+  only_a_handle_overshoots(leg.curve, elapsed)
+  placing.stays_between(from, leg.to, leg.curve.progress(elapsed))
 }

@@ -91,7 +91,13 @@ pub spec fn value_along(from: F32, leg: Leg, gone: Int) -> F32 {
   require 0 <= gone < leg.duration
 
   if gone == 0 { return from }
-  placed(from, leg.to, model.answer(leg.curve, F32(F64(gone) / F64(leg.duration))))
+  placed(from, leg.to, model.answer(leg.curve, fraction(gone, leg)))
+}
+
+pub spec fn fraction(gone: Int, leg: Leg) -> F32 {
+  require 0 <= gone < leg.duration
+
+  F32(F64(gone) / F64(leg.duration))
 }
 
 pub spec fn placed(from: F32, to: F32, moved: F32) -> F32 {
@@ -99,4 +105,14 @@ pub spec fn placed(from: F32, to: F32, moved: F32) -> F32 {
   if value > F32.max_value() { return F32.max_value() }
   if value < F32.min_value() { return F32.min_value() }
   value
+}
+
+// The leg that this time of a forward pass is in, which is one of the first `count`.
+pub spec fn leg_at(legs: [Leg], time: Int, count: Int) -> Int {
+  require 0 <= count <= legs.size, 0 <= time < time_before(legs, count)
+  decreases count
+
+  claim is_in_leg(legs, time, result)
+
+  if time_before(legs, count - 1) <= time { count - 1 } else { leg_at(legs, time, count - 1) }
 }
