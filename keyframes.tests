@@ -1,4 +1,5 @@
 import random
+import ./test/keyframe_samples
 import ./test/samples
 
 const ms = 1000
@@ -248,7 +249,7 @@ fn expected_value(from: F32, along: Leg, time: Int) -> F32 {
 test "a short animation agrees with the model at every microsecond" (seed: u32) {
   var rng = random.new(seed)
   for _ in 0..10 {
-    animation = samples.animation(edit rng, rng.between(-20, 20), 5)
+    animation = keyframe_samples.animation(edit rng, rng.between(-20, 20), 5)
     for clock in animation.start - 2..animation.start + 5 * animation.pass_duration + 2 {
       expect identical_bits(animation.at(clock), expected_pose(animation, clock))
     }
@@ -258,7 +259,8 @@ test "a short animation agrees with the model at every microsecond" (seed: u32) 
 test "a long animation agrees with the model, wherever the clock is scrubbed to" (seed: u32) {
   var rng = random.new(seed)
   for _ in 0..200 {
-    animation = samples.animation(edit rng, rng.between(-max_start, max_start), 1 << rng.below(37))
+    animation =
+      keyframe_samples.animation(edit rng, rng.between(-max_start, max_start), 1 << rng.below(37))
     clock = animation.start + rng.between(-2, 5 * animation.pass_duration)
     expect identical_bits(animation.at(clock), expected_pose(animation, clock))
   }
@@ -267,7 +269,7 @@ test "a long animation agrees with the model, wherever the clock is scrubbed to"
 test "shifting an animation's start and the clock equally changes nothing" (seed: u32) {
   var rng = random.new(seed)
   for _ in 0..200 {
-    early = samples.animation(edit rng, 0, 1 << rng.below(37))
+    early = keyframe_samples.animation(edit rng, 0, 1 << rng.below(37))
     shift = rng.between(-max_start, max_start)
     late = Animation.new(shift, early.first_value, early.legs, early.passes, early.direction)
     clock = rng.between(-2, 5 * early.pass_duration)
@@ -278,7 +280,7 @@ test "shifting an animation's start and the clock equally changes nothing" (seed
 test "a value stays between its leg's two values unless a handle overshoots" (seed: u32) {
   var rng = random.new(seed)
   for _ in 0..200 {
-    (from, to) = (samples.value(edit rng), samples.value(edit rng))
+    (from, to) = (keyframe_samples.value(edit rng), keyframe_samples.value(edit rng))
     duration = 1 << rng.below(40)
     gentle = Animation.new(0, from, [leg(duration, to, samples.gentle_curve(edit rng))])
     time = (F64(samples.fraction(edit rng)) * F64(duration)).to_int_clamped(0, duration)
@@ -322,7 +324,8 @@ test "a batch of any size gives what each animation gives alone" {
   size = each(1, 17, group_size - 1, group_size, group_size + 1, 2 * group_size + 100)
   clock = each(Int.min_value(), -900, 0, 1500, Int.max_value())
   var rng = random.new(size)
-  batch = List.filled_by(size, _ => samples.animation(edit rng, rng.between(-1000, 1000), 100))
+  batch =
+    List.filled_by(size, _ => keyframe_samples.animation(edit rng, rng.between(-1000, 1000), 100))
   (poses, _) = frame_of(batch, clock)
   for i, pose in poses {
     expect identical_bits(pose, batch[i].at(clock)) and pose.value.is_finite()
@@ -331,7 +334,7 @@ test "a batch of any size gives what each animation gives alone" {
 
 test "a toolkit that sleeps when it's told to misses no change" (seed: u32) {
   var rng = random.new(seed)
-  batch = List.filled_by(4, _ => samples.animation(edit rng, rng.below(100), 2))
+  batch = List.filled_by(4, _ => keyframe_samples.animation(edit rng, rng.below(100), 2))
   var shown = List.filled(4, Pose {}), next = NextFrame.now
   for clock in -5..170 {
     if next == :now or next == :at(clock) { next = play(batch, clock, edit shown) }

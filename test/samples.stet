@@ -1,9 +1,7 @@
-// Made-up curves, times and animations for the tests. They favor the edges, where rounding does the
-// most harm.
+// Made-up curves and times for the tests. They favor the edges, where rounding does the most harm.
 
 import random { Rng }
 import ../easing { Curve }
-import ../keyframes { Animation, Direction, Leg, Passes }
 
 pub fn curve(edit rng: Rng) -> Curve {
   Curve.new(fraction(edit rng), height(edit rng), fraction(edit rng), height(edit rng))
@@ -49,35 +47,5 @@ fn height(edit rng: Rng) -> F32 {
     1 => F32(rng.normal().ldexp(rng.between(-150, 100)))
     2..=5 => fraction(edit rng)
     else => F32(5.0 * rng.float() - 2.0)
-  }
-}
-
-// An animation whose legs each last up to `longest_leg`. Some are jumps. Without a `leg_count`, it
-// has 1 to 8.
-pub fn animation(
-  edit rng: Rng,
-  start: Int,
-  longest_leg: Int,
-  leg_count: Size? = none,
-) -> Animation {
-  legs = List.filled_by(leg_count else (1 + rng.below(8)), _ => Leg {
-    duration: if rng.chance(0.25) { 0 } else { 1 + rng.below(longest_leg) },
-    curve: if rng.chance(0.5) { gentle_curve(edit rng) } else { curve(edit rng) },
-    to: value(edit rng),
-  })
-
-  is_endless = legs.any(leg => leg.duration > 0) and rng.chance(0.25)
-  passes: Passes = if is_endless { :forever } else { :times(1 + rng.below(4)) }
-  Animation.new(start, value(edit rng), legs, passes, Direction.all[rng.below(4)])
-}
-
-// A value for a keyframe. Two are often the same or close together.
-pub fn value(edit rng: Rng) -> F32 {
-  sign: F32 = if rng.chance(0.5) { 1.0 } else { -1.0 }
-  match rng.below(6) {
-    0 => sign * 1e36
-    1 => sign * F32(rng.below(3))
-    2 => sign * F32(rng.float().ldexp(rng.between(-150, 119)))
-    else => sign * F32(4000.0 * rng.float())
   }
 }

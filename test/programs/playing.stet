@@ -4,7 +4,7 @@
 import easing { Curve }
 import random
 import easing/keyframes { Animation, Leg, Pose }
-import ../samples
+import ../keyframe_samples
 
 const animation_count = 20_000
 const frame_count = 600
@@ -22,7 +22,7 @@ fn main() -> u8 {
 fn full_size_fault() -> Text? {
   var rng = random.new(1)
   batch = List.filled_by(animation_count, _ => {
-    samples.animation(edit rng, rng.below(2_000_000), 1_000_000, leg_count: 8)
+    keyframe_samples.animation(edit rng, rng.below(2_000_000), 1_000_000, leg_count: 8)
   })
 
   var poses = List.filled(animation_count, Pose {}), taken = 0s
