@@ -1,7 +1,71 @@
 # easing
 Evaluates hand-shaped cubic timing curves, the same as CSS's `cubic-bezier`, for thousands of animations at once. Give it each animation's curve and elapsed fraction, and it says how far each has moved. It finds where each time falls on its curve by 23 steps of bisection in F32, with one animation in each vector lane. Those that are waiting or have landed are left out of the lanes, wherever that saves time.
 
+It can also play whole animations, with their delays, keyframes and repeats, from one reading of a clock.
+
 Add it to a project with `stet add PATH_TO_THIS_FOLDER ui/easing`.
+
+## Playing from a clock
+Describe each animation once, and call `play` for each frame. Times are whole microseconds, and the clock may read any Int.
+
+```stet
+import ui/easing { Curve }
+import ui/easing/keyframes { Animation, Leg, Pose }
+
+const ms = 1000
+
+fn main() {
+  line = Curve.new(0.0, 0.0, 1.0, 1.0)
+  ease = Curve.new(0.25, 0.1, 0.25, 1.0)
+
+  // The slide waits for a second, and then goes from 100 to 300, and back to 250.
+  slide = Animation.new(1000 * ms, 100.0, [
+    Leg { duration: 400 * ms, curve: ease, to: 300.0 },
+    Leg { duration: 100 * ms, curve: ease, to: 250.0 },
+  ])
+
+  spinner = Animation.new(0, 0.0, [Leg { duration: 1000 * ms, curve: line, to: 360.0 }], :forever)
+
+  // Keep both lists from frame to frame.
+  animations: List<Animation> = [slide, spinner]
+  var poses = List.filled(animations.size, Pose {})
+
+  next = keyframes.play(animations, 1200 * ms, edit poses)
+  for pose in poses { Console.print(pose.value.to_fixed(1)) }  // 260.5 and 72.0
+  match next {
+    :now => Console.print("draw another frame")
+    :at(clock) => Console.print("sleep until {clock}")
+    :not_needed => Console.print("sleep until something changes")
+  }
+}
+```
+
+| Call | What it does |
+|-|-|
+| `Animation.new(start, first_value, legs, passes, direction)` | Makes an animation, or fails with an `AnimationError`. Each leg begins where the one before ended, and a pass plays them all. `passes` is `:times(n)` or `:forever`. `direction` is `:forward`, `:backward`, `:alternate_from_forward` or `:alternate_from_backward`. Without those two, it plays forward once. |
+| `play(animations, clock, edit poses)` | Fills in each pose's `value` and `state`, and says when the next frame is needed: `:now` if anything is playing, or else `:at` the earliest start among those waiting, or else `:not_needed`. It never fails, never allocates and stays on one thread. Lists of different sizes are a panic. |
+| `animation.at(clock)` | Gives the same pose for one animation, by the plain version. |
+
+A pose depends only on the animation and the clock, so you can skip frames or scrub backward.
+- Before its start, an animation is `:waiting` on the value that its first pass begins from. From the instant its last pass ends, it's `:finished` on the value that pass ends on. Otherwise it's `:playing`.
+- The instant between two passes belongs to the later. Going forward, so does the instant between two legs, so a leg of no duration is a jump.
+- A value is placed between its leg's two values by the formula below. An overshoot stops at the largest finite F32, with its sign.
+- A backward pass is the forward one rewound, curves included. It opens on the last value, and then shows what a forward pass shows that long before its end.
+
+A refusal is the first of these that applies. An index is that of the first leg with the fault, counting from 0.
+
+| `AnimationError` | When |
+|-|-|
+| `:no_legs` | It has no legs. |
+| `:bad_first_value`, `:bad_leg_value(index)` | A value isn't finite, or is beyond ±10^36. |
+| `:negative_duration(index)` | A duration is negative. |
+| `:pass_too_long` | A pass is longer than 10^12 microseconds. |
+| `:bad_pass_count` | The number of passes is outside 1 to a million. |
+| `:bad_start` | The start is beyond ±10^18. |
+| `:forever_without_duration` | It runs forever, and its pass has no duration. |
+
+## Evaluating fractions
+Use these calls if you work out each elapsed fraction yourself.
 
 ```stet
 import ui/easing { Curve }
@@ -31,7 +95,7 @@ fn main() {
 To place something, use `if moved == 1.0 { to } else { from + moved * (to - from) }`. That lands exactly on `to`, never steps back as `moved` grows, and keeps a thing still if `from` is `to`. Shorter formulas lose one of those to rounding. Give an animation that has no duration a fraction of 1, since 0 / 0 is NaN.
 
 ## The demo
-It draws three animations in the terminal, and then times 20,000 over 600 frames.
+It draws three animations in the terminal, and then times 20,000 over 600 frames. It does both from fractions, and then with keyframes and a clock.
 
     stet build demo/main.stet -o tmp/demo && tmp/demo
 
@@ -47,6 +111,7 @@ That plays 20,000 animations over 600 frames, 50 times, with about two thirds of
 
 - `evaluate` takes 58 µs if every animation is moving, and 19 µs if a twentieth are. A batch of a few takes 0.4 µs.
 - `evaluate_in_parallel` uses more processor time in all, and gains nothing over the whole frame if few animations are moving. It also gains less if its threads sleep between frames: with a pause of 4 ms, it saved a fifth of the call. If other programs keep every core busy, it can be slower than `evaluate`.
+- `play` takes about 0.4 ms a frame for the demo's 20,000 animations of eight legs. It finds a pass by division and a leg by binary search, so the passes gone by cost nothing, and more legs cost little.
 - A development build has no vector instructions, and is far slower.
 - JavaScript has none either, so build for Wasm instead. Under node, 20,000 moving animations take about 15 ms a frame as JavaScript, which is slower than a loop over `curve.progress`, and 0.2 ms as Wasm.
 
@@ -58,23 +123,39 @@ Of `Curve.new`:
 - It accepts exactly the curves whose numbers are finite and whose handles are inside the time span, and keeps their numbers unchanged. No other curve can exist.
 - A refusal names a handle that has that fault. If both are at fault, it names the first.
 
-Of both batch calls, given lists of the same size:
+Of `evaluate` and `evaluate_in_parallel`, given lists of the same size:
 - Each answer is that of `curve.progress`, bit for bit, whatever the batch's size and whatever else is in it. That covers the packing, its shuffles and the division among cores.
 - An answer is exactly 0 at or before the beginning, and exactly 1 at or after the end. So is that of `curve.progress`.
 - They always end, and never panic. Each fails exactly when a fraction is NaN, and then names the first NaN and leaves `progress` as it was.
 
-Of every answer of `curve.progress`, and so of both batch calls (proved.stet):
+Of every answer of `curve.progress`, and so of those two calls (proved.stet):
 - It's finite, however tall the handles are.
 - It's from 0 to 1 if both handles' heights are.
 - A later time never falls earlier on the curve. That's about the point that the bisection finds. The height there may still fall, by the curve's shape or by rounding.
 - The true curve passes within a hundred-thousandth of it, both in time and in height. The margin in height grows with a handle that's taller than 1, and the proof stops at handles of 10^37.
 
-The compiler also checks that neither batch call uses the plain version, and that `evaluate` never allocates. It checks allocation only in this package's own build, and never for JavaScript. To have it checked in your program, put `claim never allocates` on the function that calls `evaluate`.
+Of `Animation.new`:
+- It refuses exactly the animations in the table above, for the first fault that applies, and keeps the others as they were given. It always ends, and never panics.
+
+Of `play`, given lists of the same size:
+- Each pose is that of `animation.at`, bit for bit, whatever else is in the batch.
+- It says when the next frame is needed by the rule above.
+- It always ends, and never panics, whatever the clock reads. The same goes for `animation.at`.
+
+Of every pose of `animation.at`, and so of `play` (proved.stet):
+- Its state and value are those that the rules above give, at every reading of the clock.
+- It waits exactly on its beginning, rests exactly on its end, and is exactly on one of its given values wherever legs meet.
+- It never drifts. Shifting its start and the clock equally, or going to the same moment of another pass in the same direction, gives the same bits.
+- Its value is finite.
+- Its value is between its leg's two values if both handles' heights are from 0 to 1. The proof leaves out two values that differ, but by less than 10^-30.
+
+The compiler also checks that no batch call uses the plain version, that `play` doesn't use the parallel one, and that `evaluate` and `play` never allocate. It checks allocation only in this package's own build, and never for JavaScript. To have it checked in your program, put `claim never allocates` on the function that calls either.
 
 ### Where the proofs stop
 - They're about the source. They trust the compiler and std, and that a parallel loop gives a plain loop's result.
 - Those in proved.stet start from facts about the bisection's 2^24 - 1 brackets, which the compiler finds by going through them all. So a first check of this folder takes some seconds, and says that `survey` is slow to work out. A program that imports the package doesn't wait for that.
 - The true curve is the textbook formula in F64, `drawn` in model.stet.
+- The rules for keyframes are those in timeline.stet, where a leg's elapsed fraction is divided in F64 and rounded to an F32.
 - They say nothing about speed.
 
 ## What's checked at run time
@@ -82,9 +163,10 @@ Lists of different sizes are a panic, and so is a NaN that's given to `curve.pro
 
 ## What's only tested
 - The tighter accuracy above, of a millionth, and any accuracy for handles taller than 10^37.
-- That the real vector instructions and threads give the proved answers. That's tested on 12 million answers from each of two optimized builds, with and without AVX-512, and on no processor but x86-64.
-- Speed, in the same two builds. Twenty thousand animations over 600 frames take under five seconds. Each batch call is at least twice as fast as a loop over `curve.progress`, and `evaluate` saves at least a third of its time when a twentieth are moving.
-- The formula above for placing something, with ends of up to about 10^36.
+- That the real vector instructions and threads give the proved answers. That's tested on 12 million answers for each batch call, from each of two optimized builds, with and without AVX-512, and on no processor but x86-64.
+- Speed, in the same two builds. Twenty thousand animations over 600 frames take under five seconds. `evaluate` and `evaluate_in_parallel` are each at least twice as fast as a loop over `curve.progress`, and `evaluate` saves at least a third of its time when a twentieth are moving.
+- The speed of `play`, in those builds. With eight legs each, the same load takes under five seconds. It's at least twice as fast as a loop over `animation.at`, 16,384 legs take at most 16 times as long as eight, and the latest reading of the clock at most three times as long as the first pass.
+- That the formula for placing something never steps back, with ends of up to about 10^36, and that it stays between two ends that differ by less than 10^-30.
 - The wording of the failures.
 
 Nothing checks that `evaluate_in_parallel` is faster than `evaluate`, since that depends on having idle cores.
