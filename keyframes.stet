@@ -14,6 +14,8 @@ const max_magnitude: F32 = 1e36
 const max_pass_duration = 1_000_000_000_000
 const max_passes = 1_000_000
 const max_start = 1_000_000_000_000_000_000
+const min_pixel_scale: F32 = 0.25
+const max_pixel_scale: F32 = 16.0
 
 // A leg begins where the one before it ended, and ends on `to`. With no duration, it's a jump.
 pub data Leg { duration: Int, curve: Curve, to: F32 }
@@ -30,6 +32,7 @@ pub type Animation {
   pub readonly legs: List<Leg>,
   pub readonly passes: Passes,
   pub readonly direction: Direction,
+  pub readonly pixel_scale: F32?,
   pub readonly pass_duration: Int,
 
   // How far into a forward pass each leg ends, so that a frame can find its leg by binary search.
@@ -42,6 +45,7 @@ pub type Animation {
   claim @pass_duration == timeline.duration(@legs) and 0 <= @pass_duration <= max_pass_duration
   claim if @passes is :times(count) { 1 <= count <= max_passes } else { @pass_duration > 0 }
   claim -max_start <= @start <= max_start
+  claim if @pixel_scale is some(scale) { timeline.is_pixel_scale(scale) }
 
 // Why an animation was refused. The first of these that applies is the one given, and a number is
 // the index of the first leg that has that fault.
@@ -54,6 +58,7 @@ pub type AnimationError =
   | bad_pass_count
   | bad_start
   | forever_without_duration
+  | bad_pixel_scale
 
 AnimationError is Shown {
   fn text(self) -> Text {
@@ -67,20 +72,23 @@ AnimationError is Shown {
       :bad_pass_count => "the number of passes is outside 1 to a million"
       :bad_start => "the start is outside -10^18 to 10^18"
       :forever_without_duration => "the animation runs forever, but its pass has no duration"
+      :bad_pixel_scale => "the pixel scale isn't a number from 0.25 to 16"
     }
   }
 }
 
 // Makes an animation that waits until the clock reads `start`, and then plays its passes. Nothing
-// that's accepted here can make a frame fail.
+// that's accepted here can make a frame fail. `pixel_scale` is how many device pixels there are to
+// one unit of its values.
 pub fn Animation.new(
   start: Int,
   first_value: F32,
   legs: [Leg],
   passes: Passes = :times(1),
   direction: Direction = :forward,
+  pixel_scale: F32? = none,
 ) -> Animation fails AnimationError {
-  spec fault = timeline.first_fault(start, first_value, legs, passes)
+  spec fault = timeline.first_fault(start, first_value, legs, passes, pixel_scale)
 
   claim never panics
   claim terminates
@@ -92,6 +100,8 @@ pub fn Animation.new(
       (start, first_value, legs, passes, direction),
     )
   }
+
+  claim if succeeds { identical(result.pixel_scale, pixel_scale) }
 
   if legs.is_empty() { fail :no_legs }
   if not is_allowed(first_value) { fail :bad_first_value }
@@ -111,7 +121,20 @@ pub fn Animation.new(
   if passes is :times(count) and not (1 <= count <= max_passes) { fail :bad_pass_count }
   if not (-max_start <= start <= max_start) { fail :bad_start }
   if passes is :forever and pass_duration == 0 { fail :forever_without_duration }
-  Animation { start, first_value, legs: copy legs, passes, direction, pass_duration, ends }
+  if pixel_scale is some(scale) and not (min_pixel_scale <= scale <= max_pixel_scale) {
+    fail :bad_pixel_scale
+  }
+
+  Animation {
+    start,
+    first_value,
+    legs: copy legs,
+    passes,
+    direction,
+    pixel_scale,
+    pass_duration,
+    ends,
+  }
 }
 
 // A NaN fails both comparisons.

@@ -68,6 +68,22 @@ test "the start may be as far off as 10^18, and no further" {
   expect Animation.new(bad, 0.0, [leg(1, 1.0)]) fails :bad_start
 }
 
+test "a pixel scale may be from 0.25 to 16, and nothing else" {
+  good: F32 = each(0.25, 16.0)
+  expect Animation.new(0, 0.0, [leg(1, 1.0)], pixel_scale: good).pixel_scale == good
+
+  just_under = F32(0.25).nextafter(0.0)
+  just_over = F32(16).nextafter(17.0)
+  bad: F32 = each(0.0, -1.0, 0.2, 16.5, F32.infinity(), F32.nan(), just_under, just_over)
+  expect Animation.new(0, 0.0, [leg(1, 1.0)], pixel_scale: bad) fails :bad_pixel_scale
+}
+
+test "a bad pixel scale is the last fault to be named" {
+  jump = [leg(0, 1.0)]
+  expect Animation.new(0, 0.0, [], pixel_scale: 0.0) fails :no_legs
+  expect Animation.new(0, 0.0, jump, :forever, pixel_scale: 0.0) fails :forever_without_duration
+}
+
 fn wording(error: AnimationError) -> Text { "{error}" }
 
 test wording {
@@ -79,6 +95,7 @@ test wording {
   :bad_pass_count           => "the number of passes is outside 1 to a million"
   :bad_start                => "the start is outside -10^18 to 10^18"
   :forever_without_duration => "the animation runs forever, but its pass has no duration"
+  :bad_pixel_scale          => "the pixel scale isn't a number from 0.25 to 16"
 }
 
 fn Pose.is_on(self, state: State, value: F32) -> Bool {

@@ -16,12 +16,15 @@ pub spec fn duration(legs: [Leg]) -> Int { time_before(legs, legs.size) }
 
 pub spec fn is_in_range(value: F32) -> Bool { value.is_finite() and value.abs() <= 1e36 }
 
+pub spec fn is_pixel_scale(scale: F32) -> Bool { 0.25 <= scale <= 16.0 }
+
 // Why an animation is refused, if it is.
 pub spec fn first_fault(
   start: Int,
   first_value: F32,
   legs: [Leg],
   passes: Passes,
+  pixel_scale: F32?,
 ) -> AnimationError? {
   if legs.size == 0 { return :no_legs }
   if not is_in_range(first_value) { return :bad_first_value }
@@ -31,6 +34,7 @@ pub spec fn first_fault(
   if passes is :times(count) and (count < 1 or count > 1_000_000) { return :bad_pass_count }
   if start.abs() > 1_000_000_000_000_000_000 { return :bad_start }
   if passes is :forever and duration(legs) == 0 { return :forever_without_duration }
+  if pixel_scale is some(scale) and not is_pixel_scale(scale) { return :bad_pixel_scale }
   none
 }
 
