@@ -78,8 +78,9 @@ AnimationError is Shown {
 }
 
 // Makes an animation that waits until the clock reads `start`, and then plays its passes. Nothing
-// that's accepted here can make a frame fail. `pixel_scale` is how many device pixels there are to
-// one unit of its values.
+// that's accepted here can make a frame fail. With a `pixel_scale`, which is how many device pixels
+// there are to one unit of its values, it moves from device pixel to device pixel. It's still exact
+// at its ends and where legs meet, so give it values that are on pixels.
 pub fn Animation.new(
   start: Int,
   first_value: F32,
@@ -151,7 +152,7 @@ pub fn Animation.at(self, clock: Int) -> Pose {
   claim terminates
 
   cue = @cue(clock)
-  cue.pose(cue.curve.progress(cue.elapsed))
+  cue.pose(cue.curve.progress(cue.elapsed), @pixel_scale)
 }
 
 // When a toolkit should next ask for a frame.
@@ -192,7 +193,7 @@ fn play_group(animations: [Animation], clock: Int, edit poses: [Pose]) {
   claim every i in 0..animations.size { identical(poses[i], animations[i].at(clock)) }
 
   count = animations.size
-  var cues = [Cue.exactly(:waiting, 0.0); group_size], curves = [any_curve; group_size]
+  var cues = [Cue.exactly(:waiting, 0.0); group_size], curves = [straight; group_size]
   var elapsed = [F32(0); group_size], progress = [F32(0); group_size]
   for i in 0..count {
     invariant every k in 0..i {
@@ -206,7 +207,9 @@ fn play_group(animations: [Animation], clock: Int, edit poses: [Pose]) {
   }
 
   vector.evaluate(curves[..count], elapsed[..count], edit progress[..count])
-  for i in 0..count { poses[i] = cues[i].pose(progress[i]) }
+  for i in 0..count {
+    poses[i] = cues[i].pose(progress[i], animations[i].pixel_scale)
+  }
 }
 
 fn next_frame(animations: [Animation], poses: [Pose]) -> NextFrame {
@@ -236,20 +239,39 @@ fn next_frame(animations: [Animation], poses: [Pose]) -> NextFrame {
   if earliest is some(start) { :at(start) } else { :not_needed }
 }
 
-// All that a pose depends on, apart from the bisection.
+// All that a pose depends on, apart from the bisection and the pixel scale.
 data Cue { state: State, from: F32, to: F32, curve: Curve, elapsed: F32 }
 
-// Every curve gives exactly 1 for a fraction of 1, with no bisection, so any will do here.
-const any_curve = Curve.new(0.0, 0.0, 1.0, 1.0)
+// Every curve gives exactly 1 for a fraction of 1, with no bisection. This one doesn't overshoot,
+// so snapping can't move a cue whose two values are the same.
+const straight = Curve.new(0.0, 0.0, 1.0, 1.0)
 
 // A cue for exactly this value. A fraction of 0 wouldn't do, since -0 + 0 is 0.
 fn Cue.exactly(state: State, value: F32) -> Cue {
-  Cue { state, from: value, to: value, curve: any_curve, elapsed: 1.0 }
+  Cue { state, from: value, to: value, curve: straight, elapsed: 1.0 }
 }
 
-fn Cue.pose(self, moved: F32) -> Pose {
+fn Cue.pose(self, moved: F32, pixel_scale: F32?) -> Pose {
   value = place(@from, @to, moved).clamp(F32.min_value(), F32.max_value())
-  Pose { value, state: @state }
+  Pose {
+    value: if pixel_scale is some(scale) { @snap(value, scale) } else { value },
+    state: @state,
+  }
+}
+
+// Only a handle may take a thing outside its two values. So if the nearest pixel is beyond one of
+// them, the thing stops at that value, which is nearer still.
+fn Cue.snap(self, value: F32, scale: F32) -> F32 {
+  nearest = nearest_pixel(value, scale)
+  overshoots = not (0.0 <= @curve.y1 <= 1.0 and 0.0 <= @curve.y2 <= 1.0)
+  snapped = if overshoots { nearest } else { nearest.clamp(min(@from, @to), max(@from, @to)) }
+  snapped + 0.0  // This turns -0 into 0.
+}
+
+// The product of two F32s is exact in an F64, so it can't overflow, or be mistaken for a tie.
+fn nearest_pixel(value: F32, scale: F32) -> F32 {
+  pixels = (F64(value) * F64(scale)).round_half_ceiling()
+  F32(pixels / F64(scale))
 }
 
 // This is README.md's formula for placing something, as test/readme.sh checks.

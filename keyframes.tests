@@ -371,3 +371,93 @@ test "a value stays between two that are almost the same" (seed: u32) {
     }
   }
 }
+
+// An animation of one leg that starts at 0.
+fn slide(from: F32, along: Leg, pixel_scale: F32?) -> Animation {
+  Animation.new(0, from, [along], pixel_scale: pixel_scale)
+}
+
+test "a drawer moves from pixel to pixel, and one batch may mix scales" {
+  scales: List<F32?> = [none, 1.0, 2.0, 1.5]
+  drawers = scales.map(scale => slide(-320.0, leg(400 * ms, 0.0, ease), scale))
+  (poses, _) = frame_of(drawers, 100 * ms)
+  expect poses[0].is_about(-189.277)
+  expect poses[1].is_on(:playing, -189.0)
+  expect poses[2].is_on(:playing, -189.5)
+  expect poses[3].is_on(:playing, F32(-284) / 1.5)
+  for i, pose in poses { expect identical_bits(pose, drawers[i].at(100 * ms)) }
+
+  expect drawers[0].at(395 * ms).value < 0.0
+  expect drawers[1].at(395 * ms).is_on(:playing, 0.0)
+}
+
+test "every leg and pass is snapped" {
+  swinging = Animation.new(0, 0.0, legs_with_a_jump, :times(2), :alternate_from_forward, 2.0)
+  expect swinging.at(33 * ms).is_on(:playing, 3.5)
+  expect swinging.at(100 * ms).is_on(:playing, 50.0)
+  expect swinging.at(250 * ms).is_on(:playing, 26.0)
+  expect swinging.at(550 * ms).is_on(:playing, 26.0)
+  expect swinging.at(800 * ms).is_on(:finished, 0.0)
+}
+
+test "an overshoot is snapped" {
+  bounce = leg(100 * ms, 100.0, Curve.new(0.34, 1.56, 0.64, 1.0))
+  expect slide(0.0, bounce, 1.0).at(50 * ms).is_on(:playing, 109.0)
+  expect slide(0.0, bounce, 16.0).at(50 * ms).is_on(:playing, 108.75)
+  expect slide(0.0, bounce, 0.25).at(50 * ms).is_on(:playing, 108.0)
+}
+
+test "a snapped overshoot still stops at the largest finite number" {
+  scale: F32 = each(0.25, 1.1, 1.5, 16.0)
+  sign: F32 = each(-1.0, 1.0)
+  soaring = slide(0.0, leg(100 * ms, sign * 1e20, Curve.new(0.3, 1e30, 0.7, 1e30)), scale)
+  expect soaring.at(50 * ms).is_on(:playing, sign * F32.max_value())
+}
+
+test "exactly halfway goes to the higher pixel, for negative values too" {
+  down = leg(160 * ms, 4_194_312.0)
+  expect slide(4_194_304.0, down, none).at(10 * ms).is_on(:playing, 4_194_304.5)
+  expect slide(4_194_304.0, down, none).at(30 * ms).is_on(:playing, 4_194_305.5)
+  expect slide(4_194_304.0, down, 1.0).at(10 * ms).is_on(:playing, 4_194_305.0)
+  expect slide(4_194_304.0, down, 1.0).at(30 * ms).is_on(:playing, 4_194_306.0)
+
+  negative = slide(-4_194_312.0, leg(160 * ms, -4_194_304.0), 1.0)
+  expect negative.at(10 * ms).is_on(:playing, -4_194_311.0)
+  expect negative.at(30 * ms).is_on(:playing, -4_194_310.0)
+}
+
+test "a slow creep needs frames even while it stays on one pixel" {
+  creep = Animation.new(1000 * ms, 3.0, [leg(1000 * ms, 4.0)], pixel_scale: 1.0)
+  expect frame_of([creep], 0) == ([Pose { value: 3.0, state: :waiting }], :at(1000 * ms))
+  expect frame_of([creep], 1400 * ms) == ([Pose { value: 3.0, state: :playing }], :now)
+  expect frame_of([creep], 1600 * ms) == ([Pose { value: 4.0, state: :playing }], :now)
+  expect frame_of([creep], 2000 * ms) == ([Pose { value: 4.0, state: :finished }], :not_needed)
+}
+
+test "given values that are between pixels are still exact, and aren't passed" {
+  off_pixel = Animation.new(0, 0.3, [leg(1000, 10.7), leg(1000, 5.4)], pixel_scale: 1.0)
+  expect off_pixel.at(-1).is_on(:waiting, 0.3)
+  expect off_pixel.at(0).is_on(:playing, 0.3)
+  expect off_pixel.at(1).is_on(:playing, 0.3)
+  expect off_pixel.at(30).is_on(:playing, 1.0)
+  expect off_pixel.at(970).is_on(:playing, 10.0)
+  expect off_pixel.at(990).is_on(:playing, 10.7)
+  expect off_pixel.at(1000).is_on(:playing, 10.7)
+  expect off_pixel.at(1500).is_on(:playing, 8.0)
+  expect off_pixel.at(1999).is_on(:playing, 5.4)
+  expect off_pixel.at(2000).is_on(:finished, 5.4)
+}
+
+test "a leg whose handle overshoots is snapped past its values, but is exact at its ends" {
+  curve = each(Curve.new(0.34, 1.56, 0.64, 1.0), Curve.new(0.36, 0.0, 0.66, -0.56))
+  off_pixel = slide(0.3, leg(1000, 10.7, curve), 1.0)
+  expect off_pixel.at(0).is_on(:playing, 0.3)
+  expect off_pixel.at(1).is_on(:playing, 0.0)
+  expect off_pixel.at(999).is_on(:playing, 11.0)
+  expect off_pixel.at(1000).is_on(:finished, 10.7)
+}
+
+test "with a pixel scale, a given value of -0 gives 0" {
+  zeros = Animation.new(0, -0.0, [leg(100, -1.0), leg(100, -0.0), leg(100, -0.0)], pixel_scale: 1.0)
+  expect zeros.at(each(-1, 0, 1, 199, 200, 250, 300)).value.bits() == 0
+}
