@@ -224,7 +224,9 @@ test "a given value of -0 keeps its sign" {
 
 // A slow model, from the rules' words. It steps through every pass and leg that has gone by.
 fn expected_pose(animation: Animation, clock: Int) -> Pose {
-  values: List<F32> = [animation.first_value] + animation.legs.map(item => item.to)
+  scale = animation.pixel_scale
+  given: List<F32> = [animation.first_value] + animation.legs.map(item => item.to)
+  values = given.map(value => if scale is not none and value == 0.0 { F32(0) } else { value })
   (first, last) = (values[0], values[values.size - 1])
   length = animation.legs.sum(item => item.duration)
   alternates = animation.direction is :alternate_from_forward | :alternate_from_backward
@@ -247,7 +249,7 @@ fn expected_pose(animation: Animation, clock: Int) -> Pose {
   if is_rewound { time = length - time }
   for i, item in animation.legs {
     if time < item.duration {
-      return Pose { value: expected_value(values[i], item, time), state: :playing }
+      return Pose { value: expected_value(values[i], item, time, scale), state: :playing }
     }
 
     time -= item.duration
@@ -256,8 +258,30 @@ fn expected_pose(animation: Animation, clock: Int) -> Pose {
   Pose { value: last, state: :playing }
 }
 
-fn expected_value(from: F32, along: Leg, time: Int) -> F32 {
+fn expected_value(from: F32, along: Leg, time: Int, pixel_scale: F32?) -> F32 {
   if time == 0 { return from }
+  unsnapped = expected_place(from, along, time)
+  scale = pixel_scale else return unsnapped
+  pixel = expected_pixel(unsnapped, scale)
+  if [along.curve.y1, along.curve.y2].any(y => y < 0.0 or y > 1.0) { return pixel }
+  if min(from, along.to) <= pixel <= max(from, along.to) { return pixel }
+  if (pixel > from) == (along.to > from) { along.to } else { from }
+}
+
+// This finds the nearest pixel, and then the nearest F32, by comparing distances. Each product is
+// exact.
+fn expected_pixel(value: F32, scale: F32) -> F32 {
+  exact = F64(value) * F64(scale)
+  (below, above) = (exact.floor(), exact.ceil())
+  pixels = if exact - below < above - exact { below } else { above }
+  if pixels == 0.0 { return 0.0 }
+
+  guess = F32(pixels / F64(scale))
+  candidates = [guess, guess.nextafter(F32.min_value()), guess.nextafter(F32.max_value())]
+  candidates.min_by(near => (F64(near) * F64(scale) - pixels).abs()) else panic("there are three")
+}
+
+fn expected_place(from: F32, along: Leg, time: Int) -> F32 {
   moved = along.curve.progress(F32(F64(time) / F64(along.duration)))
   value = if moved == 1.0 { along.to } else { from + moved * (along.to - from) }
   if value.is_finite() { value } else if value > 0.0 { F32.max_value() } else { F32.min_value() }
@@ -267,8 +291,10 @@ test "a short animation agrees with the model at every microsecond" (seed: u32) 
   var rng = random.new(seed)
   for _ in 0..10 {
     animation = keyframe_samples.animation(edit rng, rng.between(-20, 20), 5)
+    snapped = keyframe_samples.snapped(edit rng, animation)
     for clock in animation.start - 2..animation.start + 5 * animation.pass_duration + 2 {
       expect identical_bits(animation.at(clock), expected_pose(animation, clock))
+      expect identical_bits(snapped.at(clock), expected_pose(snapped, clock))
     }
   }
 }
@@ -280,6 +306,9 @@ test "a long animation agrees with the model, wherever the clock is scrubbed to"
       keyframe_samples.animation(edit rng, rng.between(-max_start, max_start), 1 << rng.below(37))
     clock = animation.start + rng.between(-2, 5 * animation.pass_duration)
     expect identical_bits(animation.at(clock), expected_pose(animation, clock))
+
+    snapped = keyframe_samples.snapped(edit rng, animation)
+    expect identical_bits(snapped.at(clock), expected_pose(snapped, clock))
   }
 }
 
@@ -302,6 +331,9 @@ test "a value stays between its leg's two values unless a handle overshoots" (se
     gentle = Animation.new(0, from, [leg(duration, to, samples.gentle_curve(edit rng))])
     time = (F64(samples.fraction(edit rng)) * F64(duration)).to_int_clamped(0, duration)
     expect min(from, to) <= gentle.at(time).value <= max(from, to)
+    expect min(from, to)
+      <= keyframe_samples.snapped(edit rng, gentle).at(time).value
+      <= max(from, to)
   }
 }
 
@@ -460,4 +492,42 @@ test "a leg whose handle overshoots is snapped past its values, but is exact at 
 test "with a pixel scale, a given value of -0 gives 0" {
   zeros = Animation.new(0, -0.0, [leg(100, -1.0), leg(100, -0.0), leg(100, -0.0)], pixel_scale: 1.0)
   expect zeros.at(each(-1, 0, 1, 199, 200, 250, 300)).value.bits() == 0
+}
+
+test "the nearest pixel is right just beside a tie, at any scale" (seed: u32) {
+  var rng = random.new(seed)
+  for _ in 0..200 {
+    scale = keyframe_samples.pixel_scale(edit rng)
+    reach = 1 << rng.below(28)
+    tie = F32((F64(rng.between(-reach, reach)) + 0.5) / F64(scale))
+    for value in [tie.nextafter(F32.min_value()), tie, tie.nextafter(F32.max_value())] {
+      expect nearest_pixel(value, scale) == expected_pixel(value, scale)
+    }
+  }
+}
+
+test "in a batch, a scale moves a thing by at most half a pixel, and changes nothing else" (
+  seed: u32,
+) {
+  var rng = random.new(seed)
+  unsnapped =
+    List.filled_by(20, _ => keyframe_samples.animation(edit rng, rng.between(-100, 100), 20))
+  mixed = unsnapped.map(animation => {
+    if rng.chance(0.5) { keyframe_samples.snapped(edit rng, animation) } else { animation }
+  })
+
+  for clock in -150..800 by 50 {
+    (before, next_before) = frame_of(unsnapped, clock)
+    (after, next_after) = frame_of(mixed, clock)
+    expect next_after == next_before
+    for i, pose in after {
+      expect identical_bits(pose, mixed[i].at(clock)) and pose.state == before[i].state
+      if mixed[i].pixel_scale is some(scale) {
+        rounding = F64(pose.value.abs()).ldexp(-24)
+        expect (F64(pose.value) - F64(before[i].value)).abs() <= 0.5 / F64(scale) + rounding
+      } else {
+        expect identical_bits(pose, before[i])
+      }
+    }
+  }
 }

@@ -33,3 +33,14 @@ pub fn value(edit rng: Rng) -> F32 {
     else => sign * F32(4000.0 * rng.float())
   }
 }
+
+// The same animation with a made-up pixel scale.
+pub fn snapped(edit rng: Rng, plain: Animation) -> Animation {
+  scale = pixel_scale(edit rng)
+  Animation.new(plain.start, plain.first_value, plain.legs, plain.passes, plain.direction, scale)
+}
+
+pub fn pixel_scale(edit rng: Rng) -> F32 {
+  usual: [F32; 6] = [0.25, 1.0, 1.5, 2.0, 3.0, 16.0]
+  if rng.chance(0.5) { usual[rng.below(usual.size)] } else { F32(0.25 + 15.75 * rng.float()) }
+}
