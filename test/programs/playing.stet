@@ -1,5 +1,6 @@
 // Plays twenty thousand animations of eight legs over 600 frames on the real vector instructions,
-// and then checks that more legs or more passes gone by cost little.
+// with no pixel scale and with one. Then it checks that more legs or more passes gone by cost
+// little.
 
 import easing { Curve }
 import random
@@ -14,17 +15,19 @@ const frame_duration = 16_667
 const rounds = 300
 
 fn main() -> u8 {
-  problem = full_size_fault() else growth_fault() else return 0
+  var rng = random.new(1)
+  unsnapped = List.filled_by(animation_count, _ => {
+    keyframe_samples.animation(edit rng, rng.below(2_000_000), 1_000_000, leg_count: 8)
+  })
+
+  snapped = unsnapped.map(animation => keyframe_samples.snapped(edit rng, animation))
+  problem =
+    full_size_fault(unsnapped) else full_size_fault(snapped) else growth_fault() else return 0
   Log.line("{problem}")
   1
 }
 
-fn full_size_fault() -> Text? {
-  var rng = random.new(1)
-  batch = List.filled_by(animation_count, _ => {
-    keyframe_samples.animation(edit rng, rng.below(2_000_000), 1_000_000, leg_count: 8)
-  })
-
+fn full_size_fault(batch: [Animation]) -> Text? {
   var poses = List.filled(animation_count, Pose {}), taken = 0s
   for frame in 0..frame_count {
     clock = frame * frame_duration
