@@ -268,9 +268,13 @@ fn Cue.snap(self, value: F32, scale: F32) -> F32 {
   snapped + 0.0  // This turns -0 into 0.
 }
 
-// The product of two F32s is exact in an F64, so it can't overflow, or be mistaken for a tie.
 fn nearest_pixel(value: F32, scale: F32) -> F32 {
-  pixels = (F64(value) * F64(scale)).round_half_ceiling()
+  // Out here F32s are many pixels apart, so the one that's nearest to the pixel is the value
+  // itself.
+  if value.abs() >= 1e9 { return value }
+
+  // The product of two F32s fits in an F64 with bits to spare, so nothing is mistaken for a tie.
+  pixels = (F64(value) * F64(scale) + 0.5).floor()
   F32(pixels / F64(scale))
 }
 

@@ -498,7 +498,7 @@ test "the nearest pixel is right just beside a tie, at any scale" (seed: u32) {
   var rng = random.new(seed)
   for _ in 0..200 {
     scale = keyframe_samples.pixel_scale(edit rng)
-    reach = 1 << rng.below(28)
+    reach = 1 << rng.below(40)
     tie = F32((F64(rng.between(-reach, reach)) + 0.5) / F64(scale))
     for value in [tie.nextafter(F32.min_value()), tie, tie.nextafter(F32.max_value())] {
       expect nearest_pixel(value, scale) == expected_pixel(value, scale)
