@@ -262,6 +262,10 @@ fn Cue.pose(self, moved: F32, pixel_scale: F32?) -> Pose {
 // Only a handle may take a thing outside its two values. So if the nearest pixel is beyond one of
 // them, the thing stops at that value, which is nearer still.
 fn Cue.snap(self, value: F32, scale: F32) -> F32 {
+  claim if is_in_range(@from) and is_in_range(@to) {
+    identical(result, timeline.snapped(@from, @to, @curve, value, scale))
+  }
+
   nearest = nearest_pixel(value, scale)
   overshoots = not (0.0 <= @curve.y1 <= 1.0 and 0.0 <= @curve.y2 <= 1.0)
   snapped = if overshoots { nearest } else { nearest.clamp(min(@from, @to), max(@from, @to)) }
@@ -269,6 +273,8 @@ fn Cue.snap(self, value: F32, scale: F32) -> F32 {
 }
 
 fn nearest_pixel(value: F32, scale: F32) -> F32 {
+  claim identical(result, timeline.nearest_pixel(value, scale))
+
   // Out here F32s are many pixels apart, so the one that's nearest to the pixel is the value
   // itself.
   if value.abs() >= 1e9 { return value }

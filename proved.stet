@@ -8,9 +8,10 @@ import ./proofs/accuracy
 import ./proofs/brackets
 import ./proofs/heights
 import ./proofs/placing
+import ./proofs/snapping
 import ./timeline {
-  duration, forward_time, has_ended, is_backward, is_in_leg, is_moment, last_value, time_before,
-  value_along, value_before,
+  duration, forward_time, has_ended, is_backward, is_in_leg, is_moment, last_value, shown,
+  time_before, value_along, value_before,
 }
 
 // The point of the curve at which an animation is, from 0 at its beginning to 1 at its end.
@@ -91,20 +92,26 @@ pub proof fn state_follows_the_clock(animation: Animation, clock: Int) {
 pub proof fn waits_on_its_beginning(animation: Animation, clock: Int) {
   require clock < animation.start
 
-  claim identical(
-    animation.at(clock).value,
-    if is_backward(animation, 0) { last_value(animation) } else { animation.first_value },
-  )
+  spec beginning = if is_backward(animation, 0) {
+    last_value(animation)
+  } else {
+    animation.first_value
+  }
+
+  claim identical(animation.at(clock).value, shown(beginning, animation.pixel_scale))
 }
 
 pub proof fn rests_on_its_end(animation: Animation, clock: Int) {
   require has_ended(animation, clock)
 
   claim if animation.passes is :times(count) {
-    identical(
-      animation.at(clock).value,
-      if is_backward(animation, count - 1) { animation.first_value } else { last_value(animation) },
-    )
+    end = if is_backward(animation, count - 1) {
+      animation.first_value
+    } else {
+      last_value(animation)
+    }
+
+    identical(animation.at(clock).value, shown(end, animation.pixel_scale))
   }
 }
 
@@ -125,6 +132,7 @@ pub proof fn follows_its_leg(
       value_before(animation, index),
       animation.legs[index],
       time - time_before(animation.legs, index),
+      animation.pixel_scale,
     ),
   )
 }
@@ -132,7 +140,7 @@ pub proof fn follows_its_leg(
 pub proof fn backward_pass_opens_on_the_last_value(animation: Animation, clock: Int, pass: u64) {
   require is_moment(animation, clock, pass, 0), is_backward(animation, pass)
 
-  claim identical(animation.at(clock).value, last_value(animation))
+  claim identical(animation.at(clock).value, shown(last_value(animation), animation.pixel_scale))
 }
 
 pub proof fn shifting_changes_nothing(
@@ -143,6 +151,7 @@ pub proof fn shifting_changes_nothing(
 ) {
   require identical((early.first_value, early.legs), (late.first_value, late.legs))
   require early.passes == late.passes, early.direction == late.direction
+  require identical(early.pixel_scale, late.pixel_scale)
   require early_clock - early.start == late_clock - late.start
 
   claim identical(early.at(early_clock), late.at(late_clock))
@@ -186,7 +195,12 @@ pub proof fn every_value_is_finite(animation: Animation, clock: Int) {
       elapsed = timeline.fraction(time - time_before(animation.legs, index), leg)
       follows_its_leg(animation, clock, pass, into_pass, index)
       every_answer_is_finite(leg.curve, elapsed)
-      placing.is_finite(value_before(animation, index), leg.to, leg.curve.progress(elapsed))
+      from = value_before(animation, index)
+      moved = leg.curve.progress(elapsed)
+      placing.is_finite(from, leg.to, moved)
+      if animation.pixel_scale is some(scale) {
+        snapping.is_finite(from, leg.to, leg.curve, timeline.placed(from, leg.to, moved), scale)
+      }
     }
   }
 }
@@ -202,8 +216,10 @@ pub proof fn legs_meet_on_a_given_value(
   require forward_time(animation, pass, into_pass) == time_before(animation.legs, index)
 
   claim any given in index..=animation.legs.size {
-    identical(animation.at(clock).value, value_before(animation, given))
-      and time_before(animation.legs, given) == time_before(animation.legs, index)
+    identical(
+      animation.at(clock).value,
+      shown(value_before(animation, given), animation.pixel_scale),
+    ) and time_before(animation.legs, given) == time_before(animation.legs, index)
   }
 }
 
@@ -230,5 +246,9 @@ pub proof fn stays_between_its_values(
   spec elapsed = timeline.fraction(gone, leg)
   follows_its_leg(animation, clock, pass, into_pass, index)
   only_a_handle_overshoots(leg.curve, elapsed)
-  placing.stays_between(from, leg.to, leg.curve.progress(elapsed))
+  spec moved = leg.curve.progress(elapsed)
+  placing.stays_between(from, leg.to, moved)
+  if animation.pixel_scale is some(scale) {
+    snapping.stays_between(from, leg.to, leg.curve, timeline.placed(from, leg.to, moved), scale)
+  }
 }

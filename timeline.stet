@@ -2,6 +2,7 @@
 // whole numbers never overflow. It reads only what a caller gave, and shares no helper or limit
 // with keyframes.stet.
 
+import ./easing { Curve }
 import ./keyframes { Animation, AnimationError, Leg, NextFrame, Passes, Pose }
 import ./model
 
@@ -90,12 +91,43 @@ pub spec fn is_in_leg(legs: [Leg], time: Int, index: Int) -> Bool {
   0 <= index < legs.size and time_before(legs, index) <= time < time_before(legs, index + 1)
 }
 
+// A value is shown bit for bit, except that with a pixel scale, -0 is shown as 0.
+pub spec fn shown(value: F32, pixel_scale: F32?) -> F32 {
+  if pixel_scale is not none and value == 0.0 { 0.0 } else { value }
+}
+
 // The value once this much of a leg has gone by.
-pub spec fn value_along(from: F32, leg: Leg, gone: Int) -> F32 {
+pub spec fn value_along(from: F32, leg: Leg, gone: Int, pixel_scale: F32?) -> F32 {
   require 0 <= gone < leg.duration
 
-  if gone == 0 { return from }
-  placed(from, leg.to, model.answer(leg.curve, fraction(gone, leg)))
+  if gone == 0 { return shown(from, pixel_scale) }
+  value = placed(from, leg.to, model.answer(leg.curve, fraction(gone, leg)))
+  scale = pixel_scale else return value
+  snapped(from, leg.to, leg.curve, value, scale)
+}
+
+// Where a value on its way between these two is snapped to.
+pub spec fn snapped(from: F32, to: F32, curve: Curve, value: F32, scale: F32) -> F32 {
+  opaque
+
+  pixel = nearest_pixel(value, scale)
+  (low, high) = if from <= to { (from, to) } else { (to, from) }
+  if is_gentle(curve) and pixel < low { return shown(low, scale) }
+  if is_gentle(curve) and pixel > high { return shown(high, scale) }
+  shown(pixel, scale)
+}
+
+// Whether neither handle overshoots.
+pub spec fn is_gentle(curve: Curve) -> Bool { 0.0 <= curve.y1 <= 1.0 and 0.0 <= curve.y2 <= 1.0 }
+
+// From 10^9 on, a value is already the nearest F32 to its pixel.
+pub spec fn nearest_pixel(value: F32, scale: F32) -> F32 {
+  opaque
+
+  claim if value.is_finite() and is_pixel_scale(scale) { result.is_finite() }
+
+  if value.abs() >= 1e9 { return value }
+  F32((F64(value) * F64(scale) + 0.5).floor() / F64(scale))
 }
 
 pub spec fn fraction(gone: Int, leg: Leg) -> F32 {
