@@ -10,8 +10,8 @@ import ./proofs/heights
 import ./proofs/placing
 import ./proofs/snapping
 import ./timeline {
-  duration, forward_time, has_ended, is_backward, is_in_leg, is_moment, last_value, shown,
-  time_before, value_along, value_before,
+  differs_by_scale, duration, forward_time, has_ended, is_backward, is_in_leg, is_moment,
+  is_within_half_a_pixel, last_value, shown, time_before, value_along, value_before,
 }
 
 // The point of the curve at which an animation is, from 0 at its beginning to 1 at its end.
@@ -250,5 +250,71 @@ pub proof fn stays_between_its_values(
   placing.stays_between(from, leg.to, moved)
   if animation.pixel_scale is some(scale) {
     snapping.stays_between(from, leg.to, leg.curve, timeline.placed(from, leg.to, moved), scale)
+  }
+}
+
+// `play` works out the next frame from the states and the starts, so that doesn't change either.
+pub proof fn scale_changes_no_state(
+  unsnapped: Animation,
+  scaled: Animation,
+  scale: F32,
+  clock: Int,
+) {
+  require differs_by_scale(unsnapped, scaled, scale)
+
+  claim scaled.at(clock).state == unsnapped.at(clock).state
+
+  state_follows_the_clock(unsnapped, clock)
+  state_follows_the_clock(scaled, clock)
+}
+
+pub proof fn snapped_value_is_never_minus_zero(animation: Animation, clock: Int) {
+  require animation.pixel_scale is not none
+
+  claim not identical(animation.at(clock).value, -0.0)
+}
+
+pub proof fn snapping_moves_half_a_pixel_at_most(
+  unsnapped: Animation,
+  scaled: Animation,
+  scale: F32,
+  clock: Int,
+) {
+  require differs_by_scale(unsnapped, scaled, scale)
+
+  claim is_within_half_a_pixel(scaled.at(clock).value, unsnapped.at(clock).value, scale)
+
+  length = duration(scaled.legs)
+  if clock < scaled.start {
+    waits_on_its_beginning(unsnapped, clock)
+    waits_on_its_beginning(scaled, clock)
+  } else if has_ended(scaled, clock) {
+    rests_on_its_end(unsnapped, clock)
+    rests_on_its_end(scaled, clock)
+  } else {
+    pass = u64((clock - scaled.start) / length)
+    into_pass = (clock - scaled.start) % length
+    prove if scaled.passes is :times(count) { pass < count }
+    prove is_moment(scaled, clock, pass, into_pass)
+    time = forward_time(scaled, pass, into_pass)
+    if time == length {
+      backward_pass_opens_on_the_last_value(unsnapped, clock, pass)
+      backward_pass_opens_on_the_last_value(scaled, clock, pass)
+    } else {
+      index = timeline.leg_at(scaled.legs, time, scaled.legs.size)
+      leg = scaled.legs[index]
+      elapsed = timeline.fraction(time - time_before(scaled.legs, index), leg)
+      follows_its_leg(unsnapped, clock, pass, into_pass, index)
+      follows_its_leg(scaled, clock, pass, into_pass, index)
+      every_answer_is_finite(leg.curve, elapsed)
+      if timeline.is_gentle(leg.curve) { only_a_handle_overshoots(leg.curve, elapsed) }
+      snapping.is_near(
+        value_before(scaled, index),
+        leg.to,
+        leg.curve,
+        leg.curve.progress(elapsed),
+        scale,
+      )
+    }
   }
 }

@@ -152,3 +152,26 @@ pub spec fn leg_at(legs: [Leg], time: Int, count: Int) -> Int {
 
   if time_before(legs, count - 1) <= time { count - 1 } else { leg_at(legs, time, count - 1) }
 }
+
+// Whether the second animation is the first with this pixel scale.
+pub spec fn differs_by_scale(unsnapped: Animation, scaled: Animation, scale: F32) -> Bool {
+  unsnapped.pixel_scale is none
+    and identical(scaled.pixel_scale, some(scale))
+    and identical(
+      (
+        unsnapped.start,
+        unsnapped.first_value,
+        unsnapped.legs,
+        unsnapped.passes,
+        unsnapped.direction,
+      ),
+      (scaled.start, scaled.first_value, scaled.legs, scaled.passes, scaled.direction),
+    )
+}
+
+// Both sides are in device pixels. Rounding to an F32 moves a number by up to 2^-24 of itself,
+// which is just under 6e-8.
+pub spec fn is_within_half_a_pixel(value: F32, unsnapped: F32, scale: F32) -> Bool {
+  (F64(value) - F64(unsnapped)).abs() * F64(scale)
+    <= 0.5 + 6e-8 * (F64(unsnapped).abs() * F64(scale) + 1.0)
+}
