@@ -263,9 +263,6 @@ pub proof fn scale_changes_no_state(
   require differs_by_scale(unsnapped, scaled, scale)
 
   claim scaled.at(clock).state == unsnapped.at(clock).state
-
-  state_follows_the_clock(unsnapped, clock)
-  state_follows_the_clock(scaled, clock)
 }
 
 pub proof fn snapped_value_is_never_minus_zero(animation: Animation, clock: Int) {
