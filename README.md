@@ -1,7 +1,7 @@
 # easing
 Evaluates hand-shaped cubic timing curves, the same as CSS's `cubic-bezier`, for thousands of animations at once. Give it each animation's curve and elapsed fraction, and it says how far each has moved. It finds where each time falls on its curve by 23 steps of bisection in F32, with one animation in each vector lane. Those that are waiting or have landed are left out of the lanes, wherever that saves time.
 
-It can also play whole animations, with their delays, keyframes and repeats, from one reading of a clock.
+It can also play whole animations, with their delays, keyframes and repeats, from one reading of a clock, and snap them to device pixels.
 
 Add it to a project with `stet add PATH_TO_THIS_FOLDER ui/easing`.
 
@@ -42,7 +42,7 @@ fn main() {
 
 | Call | What it does |
 |-|-|
-| `Animation.new(start, first_value, legs, passes, direction)` | Makes an animation, or fails with an `AnimationError`. Each leg begins where the one before ended, and a pass plays them all. `passes` is `:times(n)` or `:forever`. `direction` is `:forward`, `:backward`, `:alternate_from_forward` or `:alternate_from_backward`. Without those two, it plays forward once. |
+| `Animation.new(start, first_value, legs, passes, direction, pixel_scale)` | Makes an animation, or fails with an `AnimationError`. Each leg begins where the one before ended, and a pass plays them all. `passes` is `:times(n)` or `:forever`. `direction` is `:forward`, `:backward`, `:alternate_from_forward` or `:alternate_from_backward`. Without those two, it plays forward once. Without a `pixel_scale`, it isn't snapped. |
 | `play(animations, clock, edit poses)` | Fills in each pose's `value` and `state`, and says when the next frame is needed: `:now` if anything is playing, or else `:at` the earliest start among those waiting, or else `:not_needed`. It never fails, never allocates and stays on one thread. Lists of different sizes are a panic. |
 | `animation.at(clock)` | Gives the same pose for one animation, by the plain version. |
 
@@ -63,6 +63,26 @@ A refusal is the first of these that applies. An index is that of the first leg 
 | `:bad_pass_count` | The number of passes is outside 1 to a million. |
 | `:bad_start` | The start is beyond ±10^18. |
 | `:forever_without_duration` | It runs forever, and its pass has no duration. |
+| `:bad_pixel_scale` | It has a pixel scale that isn't a number from 0.25 to 16. |
+
+### Snapping to device pixels
+Text and thin borders blur when they're between two of the screen's pixels. To have an animation move from pixel to pixel, give it a `pixel_scale`, which is how many device pixels there are to one unit of its values. Give none to an opacity or an angle. One batch may mix them.
+
+```stet
+import ui/easing { Curve }
+import ui/easing/keyframes { Animation, Leg }
+
+fn main() {
+  ease = Curve.new(0.25, 0.1, 0.25, 1.0)
+  opening = Leg { duration: 400_000, curve: ease, to: 0.0 }
+  drawer = Animation.new(0, -320.0, [opening], pixel_scale: 2.0)
+  Console.print("{drawer.at(100_000).value}")  // -189.5, where no scale gives about -189.277
+}
+```
+
+- The value that it would have had goes to the nearest whole number of device pixels, counted from 0. Exactly halfway goes to the higher, for negative values too. The answer is in the animation's own units, as the nearest F32, and is never -0.
+- A scale changes no state, and nothing about when the next frame is needed.
+- **Give it values that are on pixels, if it should be sharp at rest.** It still waits exactly on its beginning, rests exactly on its end, and is exactly on a given value where legs meet. Unless a handle overshoots, it also stays between its leg's two values, and shows the leg's value in place of a pixel that's beyond it. So at a scale of 1, a slide from 0.3 to 10.7 shows 0.3, 1, 2 and so on to 10, and then 10.7.
 
 ## Evaluating fractions
 Use these calls if you work out each elapsed fraction yourself.
@@ -111,7 +131,7 @@ That plays 20,000 animations over 600 frames, 50 times, with about two thirds of
 
 - `evaluate` takes 58 µs if every animation is moving, and 19 µs if a twentieth are. A batch of a few takes 0.4 µs.
 - `evaluate_in_parallel` uses more processor time in all, and gains nothing over the whole frame if few animations are moving. It also gains less if its threads sleep between frames: with a pause of 4 ms, it saved a fifth of the call. If other programs keep every core busy, it can be slower than `evaluate`.
-- `play` takes about 0.4 ms a frame for the demo's 20,000 animations of eight legs. It finds a pass by division and a leg by binary search, so the passes gone by cost nothing, and more legs cost little.
+- `play` takes about 0.4 ms a frame for the demo's 20,000 animations of eight legs. It finds a pass by division and a leg by binary search, so the passes gone by cost nothing, and more legs cost little. Snapping them all adds about a tenth.
 - A development build has no vector instructions, and is far slower.
 - JavaScript has none either, so build for Wasm instead. Under node, 20,000 moving animations take about 15 ms a frame as JavaScript, which is slower than a loop over `curve.progress`, and 0.2 ms as Wasm.
 
@@ -143,11 +163,13 @@ Of `play`, given lists of the same size:
 - It always ends, and never panics, whatever the clock reads. The same goes for `animation.at`.
 
 Of every pose of `animation.at`, and so of `play` (proved.stet):
-- Its state and value are those that the rules above give, at every reading of the clock.
-- It waits exactly on its beginning, rests exactly on its end, and is exactly on one of its given values wherever legs meet.
+- Its state and value are those that the rules above give, at every reading of the clock. For the nearest pixel, that's the formula in timeline.stet.
+- It waits exactly on its beginning, rests exactly on its end, and is exactly on one of its given values wherever legs meet. With a pixel scale, -0 is shown as 0.
 - It never drifts. Shifting its start and the clock equally, or going to the same moment of another pass in the same direction, gives the same bits.
 - Its value is finite.
 - Its value is between its leg's two values if both handles' heights are from 0 to 1. The proof leaves out two values that differ, but by less than 10^-30.
+- With a pixel scale, it has the state that it would have had with none, and its value is never -0.
+- Its value is then within half a device pixel of where it would have been. For rounding, the proof allows a further 6 × 10^-8 of that value, and as much of one pixel.
 
 The compiler also checks that no batch call uses the plain version, that `play` doesn't use the parallel one, and that `evaluate` and `play` never allocate. It checks allocation only in this package's own build, and never for JavaScript. To have it checked in your program, put `claim never allocates` on the function that calls either.
 
@@ -165,8 +187,9 @@ Lists of different sizes are a panic, and so is a NaN that's given to `curve.pro
 - The tighter accuracy above, of a millionth, and any accuracy for handles taller than 10^37.
 - That the real vector instructions and threads give the proved answers. That's tested on 12 million answers for each batch call, from each of two optimized builds, with and without AVX-512, and on no processor but x86-64.
 - Speed, in the same two builds. Twenty thousand animations over 600 frames take under five seconds. `evaluate` and `evaluate_in_parallel` are each at least twice as fast as a loop over `curve.progress`, and `evaluate` saves at least a third of its time when a twentieth are moving.
-- The speed of `play`, in those builds. With eight legs each, the same load takes under five seconds. It's at least twice as fast as a loop over `animation.at`, 16,384 legs take at most 16 times as long as eight, and the latest reading of the clock at most three times as long as the first pass.
+- The speed of `play`, in those builds. With eight legs each, the same load takes under five seconds, snapped or not. With no scale, it's at least twice as fast as a loop over `animation.at`, 16,384 legs take at most 16 times as long as eight, and the latest reading of the clock at most three times as long as the first pass.
 - That the formula for placing something never steps back, with ends of up to about 10^36, and that it stays between two ends that differ by less than 10^-30.
+- That the formula for the nearest pixel sends every tie to the higher, mistakes nothing else for a tie, and gives the nearest F32.
 - The wording of the failures.
 
 Nothing checks that `evaluate_in_parallel` is faster than `evaluate`, since that depends on having idle cores.
