@@ -151,7 +151,7 @@ Of `evaluate` and `evaluate_in_parallel`, given lists of the same size:
 Of every answer of `curve.progress`, and so of those two calls (proved.stet):
 - It's finite, however tall the handles are.
 - It's from 0 to 1 if both handles' heights are.
-- A later time never falls earlier on the curve. That's about the point that the bisection finds. The height there may still fall, by the curve's shape or by rounding.
+- A later time never falls earlier on the curve. The answer itself may still step back: where the curve falls, or very slightly by rounding, even where it rises. Snapping can turn such a step into a whole pixel.
 - The true curve passes within a hundred-thousandth of it, both in time and in height. The margin in height grows with a handle that's taller than 1, and the proof stops at handles of 10^37.
 
 Of `Animation.new`:
@@ -159,17 +159,17 @@ Of `Animation.new`:
 
 Of `play`, given lists of the same size:
 - Each pose is that of `animation.at`, bit for bit, whatever else is in the batch.
-- It says when the next frame is needed by the rule above.
+- It says `:now` if anything is playing, or else `:at` the earliest start among those waiting, or else `:not_needed`.
 - It always ends, and never panics, whatever the clock reads. The same goes for `animation.at`.
 
 Of every pose of `animation.at`, and so of `play` (proved.stet):
-- Its state and value are those that the rules above give, at every reading of the clock. For the nearest pixel, that's the formula in timeline.stet.
-- It waits exactly on its beginning, rests exactly on its end, and is exactly on one of its given values wherever legs meet. With a pixel scale, -0 is shown as 0.
+- Its state and value follow the rules in "Playing from a clock", at every reading of the clock. Snapping is proved to follow a rounding formula. That the formula picks exactly the nearest pixel, and the higher in a tie, is only tested.
+- It waits exactly on its beginning, rests exactly on its end, and is exactly on one of its given values wherever legs meet. A pixel scale doesn't snap those values, and only turns -0 into 0.
 - It never drifts. Shifting its start and the clock equally, or going to the same moment of another pass in the same direction, gives the same bits.
 - Its value is finite.
 - Its value is between its leg's two values if both handles' heights are from 0 to 1. The proof leaves out two values that differ, but by less than 10^-30.
 - With a pixel scale, it has the state that it would have had with none, and its value is never -0.
-- Its value is then within half a device pixel of where it would have been. For rounding, the proof allows a further 6 × 10^-8 of that value, and as much of one pixel.
+- Snapping moves it by half a device pixel at most, apart from the rounding to an F32. That adds at most 6 × 10^-8 of the unsnapped value, plus 6 × 10^-8 of a pixel.
 
 The compiler also checks that no batch call uses the plain version, that `play` doesn't use the parallel one, and that `evaluate` and `play` never allocate. It checks allocation only in this package's own build, and never for JavaScript. To have it checked in your program, put `claim never allocates` on the function that calls either.
 
@@ -177,7 +177,7 @@ The compiler also checks that no batch call uses the plain version, that `play` 
 - They're about the source. They trust the compiler and std, and that a parallel loop gives a plain loop's result.
 - Those in proved.stet start from facts about the bisection's 2^24 - 1 brackets, which the compiler finds by going through them all. So a first check of this folder takes some seconds, and says that `survey` is slow to work out. A program that imports the package doesn't wait for that.
 - The true curve is the textbook formula in F64, `drawn` in model.stet.
-- The rules for keyframes are those in timeline.stet, where a leg's elapsed fraction is divided in F64 and rounded to an F32.
+- The rules for keyframes, and the rounding formula for snapping, are those in timeline.stet, where a leg's elapsed fraction is divided in F64 and rounded to an F32.
 - They say nothing about speed.
 
 ## What's checked at run time
@@ -188,8 +188,8 @@ Lists of different sizes are a panic, and so is a NaN that's given to `curve.pro
 - That the real vector instructions and threads give the proved answers. That's tested on 12 million answers for each batch call, from each of two optimized builds, with and without AVX-512, and on no processor but x86-64.
 - Speed, in the same two builds. Twenty thousand animations over 600 frames take under five seconds. `evaluate` and `evaluate_in_parallel` are each at least twice as fast as a loop over `curve.progress`, and `evaluate` saves at least a third of its time when a twentieth are moving.
 - The speed of `play`, in those builds. With eight legs each, the same load takes under five seconds, snapped or not. With no scale, it's at least twice as fast as a loop over `animation.at`, 16,384 legs take at most 16 times as long as eight, and the latest reading of the clock at most three times as long as the first pass.
-- That the formula for placing something never steps back, with ends of up to about 10^36, and that it stays between two ends that differ by less than 10^-30.
-- That the formula for the nearest pixel sends every tie to the higher, mistakes nothing else for a tie, and gives the nearest F32.
+- That the formula for placing something never steps back as `moved` grows, with ends of up to about 10^36, and that it stays between two ends that differ by less than 10^-30.
+- That the rounding formula for snapping sends every tie to the higher, mistakes nothing else for a tie, and gives the nearest F32.
 - The wording of the failures.
 
 Nothing checks that `evaluate_in_parallel` is faster than `evaluate`, since that depends on having idle cores.
