@@ -5,6 +5,7 @@ import ./test/samples
 const ms = 1000
 const line = Curve.new(0.0, 0.0, 1.0, 1.0)
 const ease = Curve.new(0.25, 0.1, 0.25, 1.0)
+const in_out = Curve.new(0.42, 0.0, 0.58, 1.0)
 
 fn leg(duration: Int, to: F32, curve: Curve = line) -> Leg { Leg { duration, curve, to } }
 
@@ -529,5 +530,43 @@ test "in a batch, a scale moves a thing by at most half a pixel, and changes not
         expect identical_bits(pose, before[i])
       }
     }
+  }
+}
+
+// What a batch shows, which has to be what each of its animations shows alone.
+fn values_at(animations: [Animation], clock: Int) -> List<F32> {
+  (poses, _) = frame_of(animations, clock)
+  for i, pose in poses { expect identical_bits(pose, animations[i].at(clock)) }
+  poses.map(pose => pose.value)
+}
+
+fn Animation.value_at(self, clock: Int) -> F32 { values_at([self], clock)[0] }
+
+test "a box and its label stay the same distance apart" {
+  direction = each(Direction.forward, Direction.backward)
+  things = [F32(0), 200.0, -225.0].map(from => {
+    Animation.new(0, from, [leg(400 * ms, from + 25.0, in_out)], :times(1), direction, 1.0)
+  })
+
+  for clock in 0..=400 * ms by ms {
+    values = values_at(things, clock)
+    expect values[1] == values[0] + 200.0 and values[2] == values[0] - 225.0
+  }
+}
+
+test "a box that's within rounding of halfway goes to either pixel" {
+  box = slide(0.0, leg(400 * ms, 25.0, in_out), 1.0)
+  expect box.value_at(183_333) == 11.0
+  expect [F32(12), 13.0].has(box.value_at(200 * ms))
+  expect box.value_at(216_666) == 14.0
+}
+
+test "things stay the same distance apart far down a list, and off a pixel" {
+  rows = [F32(0), 100_000.0].map(from => slide(from, leg(200 * ms, from + 10.0), 1.0))
+  off_pixel = [F32(1), 201.0].map(from => slide(from, leg(200 * ms, from + 10.0), 1.5))
+  for clock in 0..=200 * ms by ms {
+    values = values_at(rows + off_pixel, clock)
+    expect values[1] - values[0] == 100_000.0
+    expect (values[3] - values[2] - 200.0).abs() <= 0.0001
   }
 }
