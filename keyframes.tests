@@ -570,3 +570,31 @@ test "things stay the same distance apart far down a list, and off a pixel" {
     expect (values[3] - values[2] - 200.0).abs() <= 0.0001
   }
 }
+
+// Rounding only matters where a thing goes from one pixel to the next, which a drawn clock seldom
+// hits. This finds such a moment between two clocks, if they show different values.
+fn Animation.step_between(self, first: Int, last: Int) -> Int {
+  shown = @at(first).value
+  var before = first, after = last
+  while after - before > 1 {
+    middle = (before + after) / 2
+    if @at(middle).value == shown { before = middle } else { after = middle }
+  }
+
+  after
+}
+
+test "things that are a whole number of pixels apart stay that far apart" (seed: u32) {
+  var rng = random.new(seed)
+  for _ in 0..50 {
+    pair = keyframe_samples.pair(edit rng)
+    end = 2 * pair.near.pass_duration
+    drawn = rng.between(-1, end)
+    step = pair.near.step_between(drawn, rng.between(drawn, end))
+    for clock in [drawn, step - 1, step] {
+      values = values_at([pair.near, pair.far], clock)
+      (near, far) = (F64(values[0]), F64(values[1]))
+      expect (far - near - pair.shift).abs() <= 6e-8 * (near.abs() + far.abs())
+    }
+  }
+}

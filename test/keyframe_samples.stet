@@ -44,3 +44,33 @@ pub fn pixel_scale(edit rng: Rng) -> F32 {
   usual: [F32; 6] = [0.25, 1.0, 1.5, 2.0, 3.0, 16.0]
   if rng.chance(0.5) { usual[rng.below(usual.size)] } else { F32(0.25 + 15.75 * rng.float()) }
 }
+
+// Two snapped animations that are alike, except that each value of `far` is exactly `shift` above
+// that of `near`, which is a whole number of device pixels.
+pub data Pair { near: Animation, far: Animation, shift: F64 }
+
+// Both start at 0, and their values are within a million device pixels of 0.
+pub fn pair(edit rng: Rng) -> Pair {
+  // This scale has `pixels` device pixels to `units` units.
+  pixels = 1 + 2 * rng.below(1 << rng.below(9))
+  units = F64(1).ldexp(rng.between(-3, 2) + F64(pixels).log2().to_int_clamped(0, 9))
+  scale = F32(F64(pixels) / units)
+  reach = (900_000 / pixels) >> rng.below(10)
+  shift = units * F64(rng.between(-reach, reach))
+
+  // Each value is rounded to what an F32 can hold once it's shifted.
+  shape = animation(edit rng, 0, 1 << rng.below(30))
+  values = List.filled_by(shape.legs.size + 1, _ => {
+    drawn = F64(rng.between(-8_000_000, 8_000_000)).ldexp(-rng.between(11, 24))
+    F64(F32(shift + if rng.chance(0.5) { drawn.round() } else { drawn })) - shift
+  })
+
+  near = with_values(shape, values.map(given => F32(given)), scale)
+  far = with_values(shape, values.map(given => F32(given + shift)), scale)
+  Pair { near, far, shift }
+}
+
+fn with_values(shape: Animation, values: [F32], scale: F32) -> Animation {
+  legs = List.filled_by(shape.legs.size, i => Leg { ..shape.legs[i], to: values[i + 1] })
+  Animation.new(shape.start, values[0], legs, shape.passes, shape.direction, scale)
+}
