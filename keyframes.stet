@@ -252,35 +252,36 @@ fn Cue.exactly(state: State, value: F32) -> Cue {
 }
 
 fn Cue.pose(self, moved: F32, pixel_scale: F32?) -> Pose {
-  value = place(@from, @to, moved).clamp(F32.min_value(), F32.max_value())
-  Pose {
-    value: if pixel_scale is some(scale) { @snap(value, scale) } else { value },
-    state: @state,
+  value = if pixel_scale is some(scale) {
+    @snap(moved, scale) + 0.0  // This turns -0 into 0.
+  } else {
+    kept_finite(place(@from, @to, moved))
   }
+
+  Pose { value, state: @state }
 }
+
+fn kept_finite(value: F32) -> F32 { value.clamp(F32.min_value(), F32.max_value()) }
 
 // Only a handle may take a thing outside its two values. So if the nearest pixel is beyond one of
 // them, the thing stops at that value, which is nearer still.
-fn Cue.snap(self, value: F32, scale: F32) -> F32 {
-  claim if is_in_range(@from) and is_in_range(@to) {
-    identical(result, timeline.snapped(@from, @to, @curve, value, scale))
-  }
-
-  nearest = nearest_pixel(value, scale)
+fn Cue.snap(self, moved: F32, scale: F32) -> F32 {
+  pixel = nearest_pixel(@from, @to, moved, scale)
   overshoots = not (0.0 <= @curve.y1 <= 1.0 and 0.0 <= @curve.y2 <= 1.0)
-  snapped = if overshoots { nearest } else { nearest.clamp(min(@from, @to), max(@from, @to)) }
-  snapped + 0.0  // This turns -0 into 0.
+  if not overshoots { return pixel.clamp(min(@from, @to), max(@from, @to)) }
+
+  // An overshoot that overflows stops where it would with no scale.
+  unsnapped = place(@from, @to, moved)
+  kept_finite(if unsnapped.is_finite() { pixel } else { unsnapped })
 }
 
-fn nearest_pixel(value: F32, scale: F32) -> F32 {
-  claim identical(result, timeline.nearest_pixel(value, scale))
-
-  // Out here F32s are many pixels apart, so the one that's nearest to the pixel is the value
-  // itself.
-  if value.abs() >= 1e9 { return value }
-
-  // The product of two F32s fits in an F64 with bits to spare, so nothing is mistaken for a tie.
-  pixels = (F64(value) * F64(scale) + 0.5).floor()
+// The whole pixels up to `from` are set aside until the rounding is done. So two legs that are a
+// whole number of pixels apart round the very same number, and can't go different ways.
+fn nearest_pixel(from: F32, to: F32, moved: F32, scale: F32) -> F32 {
+  beginning = F64(from) * F64(scale)  // An F64 holds the product of two F32s exactly.
+  whole = beginning.floor()
+  travel = F64(moved) * ((F64(to) - F64(from)) * F64(scale))
+  pixels = whole + (beginning - whole + 0.5 + travel).floor()
   F32(pixels / F64(scale))
 }
 

@@ -223,8 +223,18 @@ test "a given value of -0 keeps its sign" {
   expect zeros.at(each(-1, 0, 20, 40)).value.bits() == F32(-0.0).bits()
 }
 
-// A slow model, from the rules' words. It steps through every pass and leg that has gone by.
-fn expected_pose(animation: Animation, clock: Int) -> Pose {
+// A value that's within rounding of halfway between pixels may go either way. So the model is asked
+// with that rounding against it and for it, which nearly always gives the same bits.
+fn agrees_with_model(pose: Pose, animation: Animation, clock: Int) -> Bool {
+  (low, high) = (expected_pose(animation, clock, -1e-15), expected_pose(animation, clock, 1e-15))
+  identical_bits(pose, low)
+    or identical_bits(pose, high)
+    or (pose.state == low.state and low.value < pose.value < high.value)
+}
+
+// A slow model, from the rules' words. It steps through every pass and leg that has gone by. Before
+// a value is snapped, it's moved by `rounding` times the size of the numbers that it comes from.
+fn expected_pose(animation: Animation, clock: Int, rounding: F64) -> Pose {
   scale = animation.pixel_scale
   given: List<F32> = [animation.first_value] + animation.legs.map(item => item.to)
   values = given.map(value => if scale is not none and value == 0.0 { F32(0) } else { value })
@@ -250,7 +260,7 @@ fn expected_pose(animation: Animation, clock: Int) -> Pose {
   if is_rewound { time = length - time }
   for i, item in animation.legs {
     if time < item.duration {
-      return Pose { value: expected_value(values[i], item, time, scale), state: :playing }
+      return Pose { value: expected_value(values[i], item, time, scale, rounding), state: :playing }
     }
 
     time -= item.duration
@@ -259,20 +269,25 @@ fn expected_pose(animation: Animation, clock: Int) -> Pose {
   Pose { value: last, state: :playing }
 }
 
-fn expected_value(from: F32, along: Leg, time: Int, pixel_scale: F32?) -> F32 {
+fn expected_value(from: F32, along: Leg, time: Int, pixel_scale: F32?, rounding: F64) -> F32 {
   if time == 0 { return from }
-  unsnapped = expected_place(from, along, time)
+  moved = along.curve.progress(F32(F64(time) / F64(along.duration)))
+  unsnapped = if moved == 1.0 { along.to } else { from + moved * (along.to - from) }
+  if not unsnapped.is_finite() { return expected_stop(unsnapped) }
   scale = pixel_scale else return unsnapped
-  pixel = expected_pixel(unsnapped, scale)
+
+  gone = F64(moved) * (F64(along.to) - F64(from))
+  position = F64(from) + gone + rounding * (F64(from).abs() + gone.abs())
+  pixel = expected_stop(expected_pixel(position, scale))
   if [along.curve.y1, along.curve.y2].any(y => y < 0.0 or y > 1.0) { return pixel }
   if min(from, along.to) <= pixel <= max(from, along.to) { return pixel }
   if (pixel > from) == (along.to > from) { along.to } else { from }
 }
 
-// This finds the nearest pixel, and then the nearest F32, by comparing distances. Each product is
-// exact.
-fn expected_pixel(value: F32, scale: F32) -> F32 {
-  exact = F64(value) * F64(scale)
+// This finds the nearest pixel, and then the nearest F32, by comparing distances. Each product of
+// two F32s is exact.
+fn expected_pixel(value: F64, scale: F32) -> F32 {
+  exact = value * F64(scale)
   (below, above) = (exact.floor(), exact.ceil())
   pixels = if exact - below < above - exact { below } else { above }
   if pixels == 0.0 { return 0.0 }
@@ -282,9 +297,7 @@ fn expected_pixel(value: F32, scale: F32) -> F32 {
   candidates.min_by(near => (F64(near) * F64(scale) - pixels).abs()) else panic("there are three")
 }
 
-fn expected_place(from: F32, along: Leg, time: Int) -> F32 {
-  moved = along.curve.progress(F32(F64(time) / F64(along.duration)))
-  value = if moved == 1.0 { along.to } else { from + moved * (along.to - from) }
+fn expected_stop(value: F32) -> F32 {
   if value.is_finite() { value } else if value > 0.0 { F32.max_value() } else { F32.min_value() }
 }
 
@@ -294,8 +307,8 @@ test "a short animation agrees with the model at every microsecond" (seed: u32) 
     animation = keyframe_samples.animation(edit rng, rng.between(-20, 20), 5)
     snapped = keyframe_samples.snapped(edit rng, animation)
     for clock in animation.start - 2..animation.start + 5 * animation.pass_duration + 2 {
-      expect identical_bits(animation.at(clock), expected_pose(animation, clock))
-      expect identical_bits(snapped.at(clock), expected_pose(snapped, clock))
+      expect agrees_with_model(animation.at(clock), animation, clock)
+      expect agrees_with_model(snapped.at(clock), snapped, clock)
     }
   }
 }
@@ -306,10 +319,10 @@ test "a long animation agrees with the model, wherever the clock is scrubbed to"
     animation =
       keyframe_samples.animation(edit rng, rng.between(-max_start, max_start), 1 << rng.below(37))
     clock = animation.start + rng.between(-2, 5 * animation.pass_duration)
-    expect identical_bits(animation.at(clock), expected_pose(animation, clock))
+    expect agrees_with_model(animation.at(clock), animation, clock)
 
     snapped = keyframe_samples.snapped(edit rng, animation)
-    expect identical_bits(snapped.at(clock), expected_pose(snapped, clock))
+    expect agrees_with_model(snapped.at(clock), snapped, clock)
   }
 }
 
@@ -388,7 +401,7 @@ test "a toolkit that sleeps when it's told to misses no change" (seed: u32) {
   var shown = List.filled(4, Pose {}), next = NextFrame.now
   for clock in -5..170 {
     if next == :now or next == :at(clock) { next = play(batch, clock, edit shown) }
-    for i, pose in shown { expect identical_bits(pose, expected_pose(batch[i], clock)) }
+    for i, pose in shown { expect agrees_with_model(pose, batch[i], clock) }
   }
 }
 
@@ -451,12 +464,12 @@ test "exactly halfway goes to the higher pixel, for negative values too" {
   down = leg(160 * ms, 4_194_312.0)
   expect slide(4_194_304.0, down, none).at(10 * ms).is_on(:playing, 4_194_304.5)
   expect slide(4_194_304.0, down, none).at(30 * ms).is_on(:playing, 4_194_305.5)
-  expect slide(4_194_304.0, down, 1.0).at(10 * ms).is_on(:playing, 4_194_305.0)
-  expect slide(4_194_304.0, down, 1.0).at(30 * ms).is_on(:playing, 4_194_306.0)
 
-  negative = slide(-4_194_312.0, leg(160 * ms, -4_194_304.0), 1.0)
-  expect negative.at(10 * ms).is_on(:playing, -4_194_311.0)
-  expect negative.at(30 * ms).is_on(:playing, -4_194_310.0)
+  // The curve's progress is only within rounding of 1/16 and 3/16 then, so these give it exactly.
+  expect nearest_pixel(4_194_304.0, 4_194_312.0, 0.0625, 1.0) == 4_194_305.0
+  expect nearest_pixel(4_194_304.0, 4_194_312.0, 0.1875, 1.0) == 4_194_306.0
+  expect nearest_pixel(-4_194_312.0, -4_194_304.0, 0.0625, 1.0) == -4_194_311.0
+  expect nearest_pixel(-4_194_312.0, -4_194_304.0, 0.1875, 1.0) == -4_194_310.0
 }
 
 test "a slow creep needs frames even while it stays on one pixel" {
@@ -502,9 +515,21 @@ test "the nearest pixel is right just beside a tie, at any scale" (seed: u32) {
     reach = 1 << rng.below(40)
     tie = F32((F64(rng.between(-reach, reach)) + 0.5) / F64(scale))
     for value in [tie.nextafter(F32.min_value()), tie, tie.nextafter(F32.max_value())] {
-      expect nearest_pixel(value, scale) == expected_pixel(value, scale)
+      expect nearest_pixel(value, value, 0.0, scale) == expected_pixel(F64(value), scale)
+      expect nearest_pixel(0.0, 2.0 * value, 0.5, scale) == expected_pixel(F64(value), scale)
     }
   }
+}
+
+// The value that the leg which is playing began on. With no such leg, it's the value that's shown.
+fn Animation.leg_beginning_at(self, clock: Int) -> F32 {
+  var held = List<Leg>(), from = @first_value
+  for item in @legs {
+    held.extend([leg(item.duration, from), leg(0, item.to)])
+    from = item.to
+  }
+
+  Animation.new(@start, @first_value, held, @passes, @direction).at(clock).value
 }
 
 test "in a batch, a scale moves a thing by at most half a pixel, and changes nothing else" (
@@ -524,8 +549,9 @@ test "in a batch, a scale moves a thing by at most half a pixel, and changes not
     for i, pose in after {
       expect identical_bits(pose, mixed[i].at(clock)) and pose.state == before[i].state
       if mixed[i].pixel_scale is some(scale) {
-        rounding = F64(pose.value.abs()).ldexp(-24)
-        expect (F64(pose.value) - F64(before[i].value)).abs() <= 0.5 / F64(scale) + rounding
+        value = F64(before[i].value)
+        rounding = 1.2e-7 * (value.abs() + (value - F64(mixed[i].leg_beginning_at(clock))).abs())
+        expect (F64(pose.value) - value).abs() <= 0.5 / F64(scale) + rounding
       } else {
         expect identical_bits(pose, before[i])
       }
