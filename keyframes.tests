@@ -6,6 +6,8 @@ const ms = 1000
 const line = Curve.new(0.0, 0.0, 1.0, 1.0)
 const ease = Curve.new(0.25, 0.1, 0.25, 1.0)
 const in_out = Curve.new(0.42, 0.0, 0.58, 1.0)
+const bouncy = Curve.new(0.34, 1.56, 0.64, 1.0)
+const wind_up = Curve.new(0.36, 0.0, 0.66, -0.56)
 
 fn leg(duration: Int, to: F32, curve: Curve = line) -> Leg { Leg { duration, curve, to } }
 
@@ -198,7 +200,6 @@ test "an animation of no duration goes straight from waiting to finished" {
 }
 
 test "an overshoot stops at the largest finite number" {
-  bouncy = Curve.new(0.34, 1.56, 0.64, 1.0)
   expect Animation.new(0, 0.0, [leg(100 * ms, 100.0, bouncy)]).at(50 * ms).is_about(108.74)
 
   tall = Curve.new(0.3, 1e30, 0.7, 1e30)
@@ -447,10 +448,13 @@ test "every leg and pass is snapped" {
 }
 
 test "an overshoot is snapped" {
-  bounce = leg(100 * ms, 100.0, Curve.new(0.34, 1.56, 0.64, 1.0))
+  bounce = leg(100 * ms, 100.0, bouncy)
   expect slide(0.0, bounce, 1.0).at(50 * ms).is_on(:playing, 109.0)
   expect slide(0.0, bounce, 16.0).at(50 * ms).is_on(:playing, 108.75)
   expect slide(0.0, bounce, 0.25).at(50 * ms).is_on(:playing, 108.0)
+
+  batch = [F32(1), 16.0, 0.25].map(scale => slide(0.0, bounce, scale))
+  expect values_at(batch, 50 * ms) == [109.0, 108.75, 108.0]
 }
 
 test "a snapped overshoot still stops at the largest finite number" {
@@ -623,4 +627,35 @@ test "things that are a whole number of pixels apart stay that far apart" (seed:
       expect (far - near - pair.shift).abs() <= 6e-8 * (near.abs() + far.abs())
     }
   }
+}
+
+test "a thing that's told to stay stays, though its curve overshoots" {
+  still = slide(101.0, leg(400 * ms, 101.0, each(bouncy, wind_up)), 1.5)
+  expect still.value_at(each(0, 1, 200 * ms, 399 * ms, 400 * ms)) == 101.0
+}
+
+test "a thing that will overshoot its end starts the right way" {
+  bouncing = slide(0.3, leg(2000 * ms, 10.7, bouncy), 1.0)
+  expect bouncing.value_at(each(0, 8333)) == 0.3
+  expect bouncing.value_at(16_666) == 1.0
+  expect bouncing.value_at(1000 * ms) == 12.0
+  expect bouncing.value_at(2000 * ms) == 10.7 and bouncing.at(2000 * ms).state == :finished
+}
+
+test "a thing that winds up doesn't go past its end" {
+  winding = slide(0.3, leg(2000 * ms, 10.7, wind_up), 1.0)
+  expect winding.value_at(1000 * ms) == -1.0
+  expect winding.value_at(1995 * ms) == 10.7
+}
+
+test "a thing that overshoots within one pixel doesn't go behind its beginning" {
+  nudge = slide(0.3, leg(100 * ms, 0.4, bouncy), 1.0)
+  expect nudge.value_at(each(10, 50) * ms) == 0.3
+  expect nudge.value_at(100 * ms) == 0.4 and nudge.at(100 * ms).state == :finished
+}
+
+test "a thing is on a pixel until it lands between two" {
+  landing = slide(0.0, leg(400 * ms, 101.0, ease), 1.5)
+  expect landing.value_at(399 * ms) == F32(151) / 1.5
+  expect landing.value_at(400 * ms) == 101.0 and landing.at(400 * ms).state == :finished
 }
