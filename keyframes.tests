@@ -659,3 +659,20 @@ test "a thing is on a pixel until it lands between two" {
   expect landing.value_at(399 * ms) == F32(151) / 1.5
   expect landing.value_at(400 * ms) == 101.0 and landing.at(400 * ms).state == :finished
 }
+
+test "snapping takes a thing past one of its leg's values only while its curve does" (seed: u32) {
+  var rng = random.new(seed)
+  for _ in 0..500 {
+    from = keyframe_samples.value(edit rng)
+    to = [from, from + F32(rng.normal()), keyframe_samples.value(edit rng)][rng.below(3)]
+    curve = samples.curve(edit rng)
+    duration = 1 << rng.below(40)
+    time = (F64(samples.fraction(edit rng)) * F64(duration)).to_int_clamped(0, duration)
+    moved = curve.progress(F32(F64(time) / F64(duration)))
+    scale = keyframe_samples.pixel_scale(edit rng)
+    value = slide(from, leg(duration, to, curve), scale).at(time).value
+    if from == to { expect value == from }
+    if from < to < value or value < to < from { expect moved > 1.0 }
+    if value < from < to or to < from < value { expect moved < 0.0 }
+  }
+}

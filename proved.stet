@@ -10,7 +10,7 @@ import ./proofs/heights
 import ./proofs/placing
 import ./proofs/snapping
 import ./timeline {
-  differs_by_scale, duration, forward_time, has_ended, is_backward, is_in_leg, is_moment,
+  differs_by_scale, duration, forward_time, has_ended, is_backward, is_beyond, is_in_leg, is_moment,
   is_within_half_a_pixel, last_value, shown, time_before, value_along, value_before,
 }
 
@@ -251,6 +251,28 @@ pub proof fn stays_between_its_values(
   if animation.pixel_scale is some(scale) {
     snapping.stays_between(from, leg.to, leg.curve, timeline.placed(from, leg.to, moved), scale)
   }
+}
+
+pub proof fn snapping_passes_a_value_only_with_the_curve(
+  animation: Animation,
+  clock: Int,
+  pass: u64,
+  into_pass: Int,
+  index: Int,
+) {
+  spec time = forward_time(animation, pass, into_pass)
+
+  require is_moment(animation, clock, pass, into_pass), is_in_leg(animation.legs, time, index)
+  require animation.pixel_scale is not none
+
+  spec leg = animation.legs[index]
+  spec from = value_before(animation, index)
+  spec elapsed = timeline.fraction(time - time_before(animation.legs, index), leg)
+  spec value = animation.at(clock).value
+
+  claim if from == leg.to { value == from }
+  claim if is_beyond(value, leg.to, from) { leg.curve.progress(elapsed) > 1.0 }
+  claim if is_beyond(value, from, leg.to) { leg.curve.progress(elapsed) < 0.0 }
 }
 
 // `play` works out the next frame from the states and the starts, so that doesn't change either.

@@ -117,6 +117,11 @@ pub spec fn snapped(from: F32, to: F32, curve: Curve, value: F32, scale: F32) ->
   shown(pixel, scale)
 }
 
+// Whether a value is on the far side of one end of a leg, as seen from the other.
+pub spec fn is_beyond(value: F32, end: F32, other_end: F32) -> Bool {
+  other_end < end < value or value < end < other_end
+}
+
 // Whether neither handle overshoots.
 pub spec fn is_gentle(curve: Curve) -> Bool { 0.0 <= curve.y1 <= 1.0 and 0.0 <= curve.y2 <= 1.0 }
 
