@@ -242,8 +242,7 @@ fn next_frame(animations: [Animation], poses: [Pose]) -> NextFrame {
 // All that a pose depends on, apart from the bisection and the pixel scale.
 data Cue { state: State, from: F32, to: F32, curve: Curve, elapsed: F32 }
 
-// Every curve gives exactly 1 for a fraction of 1, with no bisection. This one doesn't overshoot,
-// so snapping can't move a cue whose two values are the same.
+// Every curve gives exactly 1 for a fraction of 1, with no bisection.
 const straight = Curve.new(0.0, 0.0, 1.0, 1.0)
 
 // A cue for exactly this value. A fraction of 0 wouldn't do, since -0 + 0 is 0.
@@ -263,16 +262,23 @@ fn Cue.pose(self, moved: F32, pixel_scale: F32?) -> Pose {
 
 fn kept_finite(value: F32) -> F32 { value.clamp(F32.min_value(), F32.max_value()) }
 
-// Only a handle may take a thing outside its two values. So if the nearest pixel is beyond one of
-// them, the thing stops at that value, which is nearer still.
+// A thing may only be beyond one of its two values while its curve is. Otherwise, if the nearest
+// pixel is beyond that value, the thing stops at the value, which is nearer still.
 fn Cue.snap(self, moved: F32, scale: F32) -> F32 {
+  if @from == @to { return @from }
+
+  // `min` and `max` are slower than these, since they look for NaN and -0.
+  low = if @from < @to { @from } else { @to }
+  high = if @from > @to { @from } else { @to }
   pixel = nearest_pixel(@from, @to, moved, scale)
-  overshoots = not (0.0 <= @curve.y1 <= 1.0 and 0.0 <= @curve.y2 <= 1.0)
-  if not overshoots { return pixel.clamp(min(@from, @to), max(@from, @to)) }
+  if 0.0 <= moved <= 1.0 { return pixel.clamp(low, high) }
 
   // An overshoot that overflows stops where it would with no scale.
   unsnapped = place(@from, @to, moved)
-  kept_finite(if unsnapped.is_finite() { pixel } else { unsnapped })
+  if not unsnapped.is_finite() { return kept_finite(unsnapped) }
+
+  is_above = (moved > 1.0) == (@from < @to)
+  if is_above { pixel.clamp(low, F32.max_value()) } else { pixel.clamp(F32.min_value(), high) }
 }
 
 // The whole pixels up to `from` are set aside until the rounding is done. So two legs that are a

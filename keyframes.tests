@@ -280,9 +280,15 @@ fn expected_value(from: F32, along: Leg, time: Int, pixel_scale: F32?, rounding:
   gone = F64(moved) * (F64(along.to) - F64(from))
   position = F64(from) + gone + rounding * (F64(from).abs() + gone.abs())
   pixel = expected_stop(expected_pixel(position, scale))
-  if [along.curve.y1, along.curve.y2].any(y => y < 0.0 or y > 1.0) { return pixel }
   if min(from, along.to) <= pixel <= max(from, along.to) { return pixel }
-  if (pixel > from) == (along.to > from) { along.to } else { from }
+  if from == along.to { return from }
+  is_past_end = (pixel > from) == (along.to > from)
+  if is_past_end and moved <= 1.0 {
+    return if along.to == 0.0 { 0.0 } else { along.to }
+  }
+
+  if not is_past_end and moved >= 0.0 { return from }
+  pixel
 }
 
 // This finds the nearest pixel, and then the nearest F32, by comparing distances. Each product of
@@ -464,6 +470,13 @@ test "a snapped overshoot still stops at the largest finite number" {
   expect soaring.at(50 * ms).is_on(:playing, sign * F32.max_value())
 }
 
+test "an overshoot whose distance overflows stops in the same place with a scale as without" {
+  // With the handles at thirds, the progress is 340.625 at half time, which is just too far.
+  soaring = leg(100, 0.0, Curve.new(1.0 / 3.0, 454.0, 2.0 / 3.0, 454.0))
+  expect slide(-1e36, soaring, none).at(50).is_on(:playing, F32.max_value())
+  expect slide(-1e36, soaring, 1.0).at(50).is_on(:playing, F32.max_value())
+}
+
 test "exactly halfway goes to the higher pixel, for negative values too" {
   down = leg(160 * ms, 4_194_312.0)
   expect slide(4_194_304.0, down, none).at(10 * ms).is_on(:playing, 4_194_304.5)
@@ -498,12 +511,12 @@ test "given values that are between pixels are still exact, and aren't passed" {
   expect off_pixel.at(2000).is_on(:finished, 5.4)
 }
 
-test "a leg whose handle overshoots is snapped past its values, but is exact at its ends" {
-  curve = each(Curve.new(0.34, 1.56, 0.64, 1.0), Curve.new(0.36, 0.0, 0.66, -0.56))
+test "a leg is snapped past only the value that its handle overshoots, and is exact at its ends" {
+  curve = each(bouncy, wind_up)
   off_pixel = slide(0.3, leg(1000, 10.7, curve), 1.0)
   expect off_pixel.at(0).is_on(:playing, 0.3)
-  expect off_pixel.at(1).is_on(:playing, 0.0)
-  expect off_pixel.at(999).is_on(:playing, 11.0)
+  expect off_pixel.at(1).is_on(:playing, if curve == wind_up { 0.0 } else { 0.3 })
+  expect off_pixel.at(999).is_on(:playing, if curve == bouncy { 11.0 } else { 10.7 })
   expect off_pixel.at(1000).is_on(:finished, 10.7)
 }
 
