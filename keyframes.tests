@@ -6,6 +6,7 @@ const ms = 1000
 const line = Curve.new(0.0, 0.0, 1.0, 1.0)
 const ease = Curve.new(0.25, 0.1, 0.25, 1.0)
 const in_out = Curve.new(0.42, 0.0, 0.58, 1.0)
+const pause = Curve.new(0.0, 1.0, 1.0, 0.0)
 const bouncy = Curve.new(0.34, 1.56, 0.64, 1.0)
 const wind_up = Curve.new(0.36, 0.0, 0.66, -0.56)
 
@@ -688,4 +689,20 @@ test "snapping takes a thing past one of its leg's values only while its curve d
     if from < to < value or value < to < from { expect moved > 1.0 }
     if value < from < to or to < from < value { expect moved < 0.0 }
   }
+}
+
+test "a thing that pauses halfway between two pixels goes from one to the other once" {
+  pausing = slide(0.0, leg(5000 * ms, 25.0, pause), 1.0)
+  expect pausing.value_at(2000 * ms) == 12.0
+  expect pausing.value_at(2_483_333) <= pausing.value_at(2_491_666)
+  expect pausing.value_at(3000 * ms) == 13.0
+
+  // Each of these is a microsecond ahead of the one before, so a frame covers a millisecond.
+  staggered = List.filled_by(ms + 1, i => Animation.new(-i, 0.0, pausing.legs, pixel_scale: 1.0))
+  for clock in 2000 * ms..3000 * ms by ms { expect values_at(staggered, clock).is_sorted() }
+}
+
+test "a slow thing that pauses doesn't step back between frames" {
+  pausing = slide(0.0, leg(60_000 * ms, 10.0, pause), 1.5)
+  expect [29_832_140, 29_840_473, 29_848_806].map(clock => pausing.value_at(clock)).is_sorted()
 }
