@@ -706,3 +706,30 @@ test "a slow thing that pauses doesn't step back between frames" {
   pausing = slide(0.0, leg(60_000 * ms, 10.0, pause), 1.5)
   expect [29_832_140, 29_840_473, 29_848_806].map(clock => pausing.value_at(clock)).is_sorted()
 }
+
+test "a snapped thing never steps back unless a handle overshoots" (seed: u32) {
+  var rng = random.new(seed)
+  for _ in 0..50 {
+    // Half of these legs have their middle exactly halfway between two pixels.
+    (from, to, scale) = if rng.chance(0.5) {
+      (F32(2 * rng.between(-500, 500)), F32(2 * rng.between(-500, 500) + 1), F32(1))
+    } else {
+      (
+        keyframe_samples.value(edit rng),
+        keyframe_samples.value(edit rng),
+        keyframe_samples.pixel_scale(edit rng),
+      )
+    }
+
+    curve = [samples.gentle_curve(edit rng), samples.flat_curve(edit rng)][rng.below(2)]
+    duration = 1 << rng.below(40)
+    direction: Direction = if rng.chance(0.5) { :forward } else { :backward }
+    moving = Animation.new(0, from, [leg(duration, to, curve)], :times(1), direction, scale)
+    drawn = (F64(samples.fraction(edit rng)) * F64(duration)).to_int_clamped(0, duration)
+    step = moving.step_between(drawn, duration)
+    stride = 1 + (duration >> rng.between(10, 26))
+    path = List.filled_by(20, i => moving.at(step + (i - 10) * stride).value)
+    rises = (from < to) == (direction == :forward)
+    expect if rises { path.is_sorted() } else { path.reversed().is_sorted() }
+  }
+}

@@ -84,6 +84,16 @@ test "a later time never falls earlier on the curve" (seed: u32) {
   }
 }
 
+test "an animation doesn't turn back unless a handle overshoots" (seed: u32) {
+  var rng = random.new(seed)
+  for _ in 0..100 {
+    curve = [samples.gentle_curve(edit rng), samples.flat_curve(edit rng)][rng.below(2)]
+    middle = samples.fraction(edit rng)
+    stride = F32(rng.float().ldexp(-rng.between(10, 26)))
+    expect List.filled_by(20, i => progress(curve, middle + F32(i - 10) * stride)).is_sorted()
+  }
+}
+
 test "an animation doesn't overshoot unless a handle does" (seed: u32) {
   var rng = random.new(seed)
   for _ in 0..200 {

@@ -79,6 +79,12 @@ pub proof fn only_a_handle_overshoots(curve: Curve, elapsed: F32) {
   heights.height_stays_in_range(curve.y1, curve.y2, model.parameter(curve.x1, curve.x2, elapsed))
 }
 
+pub proof fn only_a_handle_turns_back(curve: Curve, earlier: F32, later: F32) {
+  require earlier <= later, 0.0 <= curve.y1 <= 1.0, 0.0 <= curve.y2 <= 1.0
+
+  claim curve.progress(earlier) <= curve.progress(later)
+}
+
 // The rest are about keyframed animations. A pass's number is a u64, since more can go by than an
 // Int can count.
 
@@ -273,6 +279,32 @@ pub proof fn snapping_passes_a_value_only_with_the_curve(
   claim if from == leg.to { value == from }
   claim if is_beyond(value, leg.to, from) { leg.curve.progress(elapsed) > 1.0 }
   claim if is_beyond(value, from, leg.to) { leg.curve.progress(elapsed) < 0.0 }
+}
+
+// The second moment is the later in the leg's own time, which a backward pass rewinds.
+pub proof fn snapped_thing_never_steps_back(
+  animation: Animation,
+  clock: Int,
+  into_pass: Int,
+  other_clock: Int,
+  other_into_pass: Int,
+  pass: u64,
+  index: Int,
+) {
+  spec earlier = forward_time(animation, pass, into_pass)
+  spec later = forward_time(animation, pass, other_into_pass)
+
+  require is_moment(animation, clock, pass, into_pass), is_in_leg(animation.legs, earlier, index)
+  require is_moment(animation, other_clock, pass, other_into_pass)
+  require is_in_leg(animation.legs, later, index), earlier <= later
+  require animation.pixel_scale is not none, timeline.is_gentle(animation.legs[index].curve)
+
+  spec leg = animation.legs[index]
+  spec from = value_before(animation, index)
+  spec before = animation.at(clock).value
+  spec after = animation.at(other_clock).value
+
+  claim from <= before <= after <= leg.to or leg.to <= after <= before <= from
 }
 
 // `play` works out the next frame from the states and the starts, so that doesn't change either.

@@ -12,6 +12,16 @@ pub fn gentle_curve(edit rng: Rng) -> Curve {
   Curve.new(fraction(edit rng), fraction(edit rng), fraction(edit rng), fraction(edit rng))
 }
 
+// A gentle curve that's flat, or all but flat, at its beginning, its middle or its end.
+pub fn flat_curve(edit rng: Rng) -> Curve {
+  Curve.new(fraction(edit rng), edge_height(edit rng), fraction(edit rng), edge_height(edit rng))
+}
+
+fn edge_height(edit rng: Rng) -> F32 {
+  gap = F32(rng.float().ldexp(-rng.between(5, 40)))
+  if rng.chance(0.5) { gap } else { 1.0 - gap }
+}
+
 // An elapsed fraction, which is sometimes before the beginning or after the end.
 pub fn elapsed(edit rng: Rng) -> F32 {
   outside: [F32; 5] = [-F32.infinity(), -0.25, -0.0, 1.25, F32.infinity()]
