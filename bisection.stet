@@ -240,13 +240,12 @@ spec fn Block.is_on_course(
   }
 }
 
-inline fn height(y1: F32, y2: F32, t: F32) -> F32 {
-  claim identical(result, model.curve_y(y1, y2, t))
+inline fn height(y1: F32, y2: F32, at: F32) -> F32 {
+  claim identical(result, model.curve_y(y1, y2, at))
 
-  prove identical(t * 1.0, t)
+  t = F64(at)
   s = 1.0 - t
-  middle = s * y1 + t * y2
-  s * (s * (t * y1) + t * middle) + t * (s * middle + t * (s * y2 + t))
+  F32((3.0 * s * (s * F64(y1) + t * F64(y2)) + t * t) * t)
 }
 
 // How far an animation has moved, given its lane's height. That only counts while it's moving.

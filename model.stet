@@ -58,12 +58,13 @@ pub spec fn curve_x(x1: F32, x2: F32, t: F32) -> F32 {
   (((1.0 - gap) * t + (gap - 3.0 * x1)) * t + 3.0 * x1) * t
 }
 
-pub spec fn curve_y(y1: F32, y2: F32, t: F32) -> F32 {
-  middle = mix(y1, y2, t)
-  mix(mix(t * y1, middle, t), mix(middle, mix(y2, 1.0, t), t), t)
-}
+pub spec fn curve_y(y1: F32, y2: F32, t: F32) -> F32 { F32(wide_y(F64(y1), F64(y2), F64(t))) }
 
-pub spec fn mix(from: F32, to: F32, t: F32) -> F32 { (1.0 - t) * from + t * to }
+// The height before it's rounded to an F32.
+pub spec fn wide_y(y1: F64, y2: F64, t: F64) -> F64 {
+  s = 1.0 - t
+  (3.0 * s * (s * y1 + t * y2) + t * t) * t
+}
 
 // One coordinate of the curve as its designer drew it, by the textbook formula in F64.
 pub spec fn drawn(first: F32, second: F32, at: F32) -> F64 {

@@ -48,13 +48,11 @@ fn x_at(curve: Curve, t: F32) -> F32 {
   ((a * t + b) * t + c) * t
 }
 
-// De Casteljau's form only ever blends two heights. So unlike x_at's, it can't overflow on a tall
-// handle, or round past 1 on a curve that doesn't overshoot.
-fn y_at(curve: Curve, t: F32) -> F32 {
-  early = t * curve.y1
-  middle = blend(curve.y1, curve.y2, t)
-  late = blend(curve.y2, 1.0, t)
-  blend(blend(early, middle, t), blend(middle, late, t), t)
+// The height is worked out in F64 and rounded once, since F32's errors can outweigh a slow curve's
+// rise from one bracket to the next, and make it step back. Nor can a tall handle overflow an F64.
+fn y_at(curve: Curve, at: F32) -> F32 {
+  t = F64(at)
+  s = 1.0 - t
+  between_handles = s * F64(curve.y1) + t * F64(curve.y2)
+  F32((3.0 * s * between_handles + t * t) * t)
 }
-
-fn blend(from: F32, to: F32, t: F32) -> F32 { (1.0 - t) * from + t * to }

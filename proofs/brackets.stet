@@ -2,13 +2,7 @@
 // But all curves share the same 2^24 - 1 brackets, so the compiler goes through every one, and the
 // proofs start from what it found. That takes some seconds, so only proved.stet imports this.
 
-import ../model { bisect, mix, parameter, step_count }
-
-// Whether the tallest handles can be blended at this t, where one rounding up could overflow.
-pub spec fn is_safe_end(t: F32) -> Bool {
-  mix(F32.max_value(), F32.max_value(), t).is_finite()
-    and mix(F32.min_value(), F32.min_value(), t).is_finite()
-}
+import ../model { bisect, parameter, step_count }
 
 // The last bracket reaches 2^-24 to each side of its middle.
 pub spec fn is_narrow(low: F32, middle: F32, high: F32) -> Bool {
@@ -22,7 +16,7 @@ pub spec fn nests(low: F32, high: F32, half_width: F32, steps_left: Int) -> Bool
   middle = low + half_width
   low < middle < high
     and if steps_left <= 0 {
-      is_narrow(low, middle, high) and is_safe_end(middle)
+      is_narrow(low, middle, high)
     } else {
       nests(low, middle, half_width * 0.5, steps_left - 1)
         and nests(middle, high, half_width * 0.5, steps_left - 1)
@@ -36,12 +30,7 @@ fn check_nests(low: F32, high: F32, half_width: F32, steps_left: Int) -> Bool {
 
   t = low + half_width
   if not (low < t < high) { return false }
-  if steps_left <= 0 {
-    return t - low <= 6e-8
-      and high - t <= 6e-8
-      and ((1.0 - t) * F32.max_value() + t * F32.max_value()).is_finite()
-      and ((1.0 - t) * F32.min_value() + t * F32.min_value()).is_finite()
-  }
+  if steps_left <= 0 { return t - low <= 6e-8 and high - t <= 6e-8 }
 
   check_nests(low, t, half_width * 0.5, steps_left - 1)
     and check_nests(t, high, half_width * 0.5, steps_left - 1)
@@ -69,7 +58,7 @@ proof fn stays_inside(
 
   spec t = bisect(x1, x2, elapsed, low, half_width, steps_left)
 
-  claim low < t < high and is_safe_end(t)
+  claim low < t < high
 
   if steps_left > 0 {
     stays_inside(x1, x2, elapsed, low, low + half_width, half_width * 0.5, steps_left - 1)
@@ -84,7 +73,7 @@ pub proof fn all_nest() {
 }
 
 pub proof fn parameter_is_inside(x1: F32, x2: F32, elapsed: F32) {
-  claim 0.0 < parameter(x1, x2, elapsed) < 1.0 and is_safe_end(parameter(x1, x2, elapsed))
+  claim 0.0 < parameter(x1, x2, elapsed) < 1.0
 
   prove survey.passed
 

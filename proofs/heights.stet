@@ -1,55 +1,21 @@
-// Limits on a curve's height, rounding included. Rounding never swaps the order of two numbers, so
-// no blend is higher than that of the highest handles.
+// Limits on a curve's height, rounding included.
 
-import ../model { curve_y, mix }
-import ./brackets { is_safe_end }
-
-proof fn mix_keeps_order(from: F32, to: F32, higher_from: F32, higher_to: F32, t: F32) {
-  require from.is_finite(), to.is_finite(), higher_from.is_finite(), higher_to.is_finite()
-  require from <= higher_from, to <= higher_to, 0.0 < t < 1.0
-
-  claim mix(from, to, t) <= mix(higher_from, higher_to, t)
-
-  s = 1.0 - t
-  prove (s * from).is_finite() and (s * higher_from).is_finite()
-  prove (t * to).is_finite() and (t * higher_to).is_finite()
-  prove s * from <= s * higher_from
-  prove t * to <= t * higher_to
-  prove s * from + t * to <= s * higher_from + t * to
-  prove t * to + s * higher_from <= t * higher_to + s * higher_from
-}
-
-proof fn mix_is_finite(from: F32, to: F32, t: F32) {
-  require from.is_finite(), to.is_finite(), 0.0 < t < 1.0, is_safe_end(t)
-
-  claim mix(from, to, t).is_finite()
-
-  mix_keeps_order(from, to, F32.max_value(), F32.max_value(), t)
-  mix_keeps_order(F32.min_value(), F32.min_value(), from, to, t)
-}
+import ../model { curve_y, wide_y }
 
 pub proof fn height_is_finite(y1: F32, y2: F32, t: F32) {
-  require y1.is_finite(), y2.is_finite(), 0.0 < t < 1.0, is_safe_end(t)
+  require y1.is_finite(), y2.is_finite(), 0.0 < t < 1.0
 
   claim curve_y(y1, y2, t).is_finite()
 
-  // The height is five blends, each of numbers that are finite by then.
-  middle = mix(y1, y2, t)
-  late = mix(y2, 1.0, t)
-  mix_is_finite(y1, y2, t)
-  mix_is_finite(y2, 1.0, t)
-  mix_is_finite(t * y1, middle, t)
-  mix_is_finite(middle, late, t)
-  mix_is_finite(mix(t * y1, middle, t), mix(middle, late, t), t)
-}
-
-proof fn mix_stays_in_range(from: F32, to: F32, t: F32) {
-  require 0.0 <= from <= 1.0, 0.0 <= to <= 1.0, 0.0 < t < 1.0
-
-  claim 0.0 <= mix(from, to, t) <= 1.0
-
-  // Two roundings fall just short of the next F32 after 1.
-  prove (1.0 - t) + t < 1.00000011920928955078125
+  // The handles count for at most three quarters of the height.
+  s = 1.0 - F64(t)
+  between_handles = s * F64(y1) + F64(t) * F64(y2)
+  share = 3.0 * s * F64(t)
+  prove between_handles.abs() <= 3.5e38
+  prove 0.0 <= share <= 0.76
+  prove (share * between_handles).abs() <= 2.7e38
+  prove (wide_y(F64(y1), F64(y2), F64(t)) - share * between_handles).abs() <= 1e30
+  prove wide_y(F64(y1), F64(y2), F64(t)).abs() <= 3e38
 }
 
 pub proof fn height_stays_in_range(y1: F32, y2: F32, t: F32) {
@@ -57,12 +23,6 @@ pub proof fn height_stays_in_range(y1: F32, y2: F32, t: F32) {
 
   claim 0.0 <= curve_y(y1, y2, t) <= 1.0
 
-  // The same five blends, each of numbers that are in range by then.
-  middle = mix(y1, y2, t)
-  late = mix(y2, 1.0, t)
-  mix_stays_in_range(y1, y2, t)
-  mix_stays_in_range(y2, 1.0, t)
-  mix_stays_in_range(t * y1, middle, t)
-  mix_stays_in_range(middle, late, t)
-  mix_stays_in_range(mix(t * y1, middle, t), mix(middle, late, t), t)
+  // F64's errors fall far short of the next F32 after 1.
+  prove 0.0 <= wide_y(F64(y1), F64(y2), F64(t)) <= 1.00000001
 }
