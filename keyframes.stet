@@ -297,7 +297,7 @@ fn place(from: F32, to: F32, moved: F32) -> F32 {
 }
 
 // Time stays in whole numbers until it's a fraction of one leg, so nothing drifts.
-fn Animation.cue(self, clock: Int) -> Cue {
+inline fn Animation.cue(self, clock: Int) -> Cue {
   claim not result.elapsed.is_nan()
 
   if clock < @start {
@@ -317,7 +317,7 @@ fn Animation.cue(self, clock: Int) -> Cue {
 }
 
 // The cue this far into a forward pass. Only a backward pass, as it opens, asks for the very end.
-fn Animation.forward_cue(self, time: Int) -> Cue {
+inline fn Animation.forward_cue(self, time: Int) -> Cue {
   require 0 <= time <= @pass_duration
 
   claim not result.elapsed.is_nan()
