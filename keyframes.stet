@@ -284,9 +284,10 @@ fn Cue.snap(self, moved: F32, scale: F32) -> F32 {
 // The whole pixels up to `from` are set aside until the rounding is done. So two legs that are a
 // whole number of pixels apart round the very same number, and can't go different ways.
 fn nearest_pixel(from: F32, to: F32, moved: F32, scale: F32) -> F32 {
-  beginning = F64(from) * F64(scale)  // An F64 holds the product of two F32s exactly.
+  // An F64 holds the product of two F32s exactly.
+  beginning = F64(from) * F64(scale)
+  travel = F64(moved * (to - from)) * F64(scale)
   whole = beginning.floor()
-  travel = F64(moved) * ((F64(to) - F64(from)) * F64(scale))
   pixels = whole + (beginning - whole + 0.5 + travel).floor()
   F32(pixels / F64(scale))
 }

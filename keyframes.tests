@@ -278,7 +278,7 @@ fn expected_value(from: F32, along: Leg, time: Int, pixel_scale: F32?, rounding:
   if not unsnapped.is_finite() { return expected_stop(unsnapped) }
   scale = pixel_scale else return unsnapped
 
-  gone = F64(moved) * (F64(along.to) - F64(from))
+  gone = F64(moved * (along.to - from))
   position = F64(from) + gone + rounding * (F64(from).abs() + gone.abs())
   pixel = expected_stop(expected_pixel(position, scale))
   if min(from, along.to) <= pixel <= max(from, along.to) { return pixel }
@@ -568,7 +568,8 @@ test "in a batch, a scale moves a thing by at most half a pixel, and changes not
       expect identical_bits(pose, mixed[i].at(clock)) and pose.state == before[i].state
       if mixed[i].pixel_scale is some(scale) {
         value = F64(before[i].value)
-        rounding = 1.2e-7 * (value.abs() + (value - F64(mixed[i].leg_beginning_at(clock))).abs())
+        gone = value - F64(mixed[i].leg_beginning_at(clock))
+        rounding = 1.2e-7 * value.abs() + 6e-8 * gone.abs()
         expect (F64(pose.value) - value).abs() <= 0.5 / F64(scale) + rounding
       } else {
         expect identical_bits(pose, before[i])
