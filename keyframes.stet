@@ -252,7 +252,7 @@ fn Cue.exactly(state: State, value: F32) -> Cue {
 
 fn Cue.pose(self, moved: F32, pixel_scale: F32?) -> Pose {
   value = if pixel_scale is some(scale) {
-    @snap(moved, scale) + 0.0  // This turns -0 into 0.
+    without_minus_zero(@snap(moved, scale))
   } else {
     kept_finite(place(@from, @to, moved))
   }
@@ -262,9 +262,19 @@ fn Cue.pose(self, moved: F32, pixel_scale: F32?) -> Pose {
 
 fn kept_finite(value: F32) -> F32 { value.clamp(F32.min_value(), F32.max_value()) }
 
+fn without_minus_zero(value: F32) -> F32 {
+  claim identical(result, if value == 0.0 { 0.0 } else { value })
+
+  value + 0.0
+}
+
 // A thing may only be beyond one of its two values while its curve is. Otherwise, if the nearest
 // pixel is beyond that value, the thing stops at the value, which is nearer still.
 fn Cue.snap(self, moved: F32, scale: F32) -> F32 {
+  claim if is_in_range(@from) and is_in_range(@to) {
+    identical(timeline.shown(result, scale), timeline.snapped(@from, @to, moved, scale))
+  }
+
   if @from == @to { return @from }
 
   // `min` and `max` are slower than these, since they look for NaN and -0.
@@ -284,12 +294,19 @@ fn Cue.snap(self, moved: F32, scale: F32) -> F32 {
 // The whole pixels up to `from` are set aside until the rounding is done. So two legs that are a
 // whole number of pixels apart round the very same number, and can't go different ways.
 fn nearest_pixel(from: F32, to: F32, moved: F32, scale: F32) -> F32 {
+  claim identical(result, timeline.nearest_pixel(from, to, moved, scale))
+
   // An F64 holds the product of two F32s exactly.
   beginning = F64(from) * F64(scale)
   travel = F64(moved * (to - from)) * F64(scale)
-  whole = beginning.floor()
-  pixels = whole + (beginning - whole + 0.5 + travel).floor()
+  whole = floor(beginning)
+  pixels = whole + floor(beginning - whole + 0.5 + travel)
   F32(pixels / F64(scale))
+}
+
+// Every F64 from 2^52 on is whole already, and the prover can't bound the floor of one.
+fn floor(number: F64) -> F64 {
+  if number.abs() < 4_503_599_627_370_496.0 { number.floor() } else { number }
 }
 
 // This is README.md's formula for placing something, as test/readme.sh checks.

@@ -204,9 +204,7 @@ pub proof fn every_value_is_finite(animation: Animation, clock: Int) {
       from = value_before(animation, index)
       moved = leg.curve.progress(elapsed)
       placing.is_finite(from, leg.to, moved)
-      if animation.pixel_scale is some(scale) {
-        snapping.is_finite(from, leg.to, leg.curve, timeline.placed(from, leg.to, moved), scale)
-      }
+      if animation.pixel_scale is some(scale) { snapping.is_finite(from, leg.to, moved, scale) }
     }
   }
 }
@@ -254,9 +252,7 @@ pub proof fn stays_between_its_values(
   only_a_handle_overshoots(leg.curve, elapsed)
   spec moved = leg.curve.progress(elapsed)
   placing.stays_between(from, leg.to, moved)
-  if animation.pixel_scale is some(scale) {
-    snapping.stays_between(from, leg.to, leg.curve, timeline.placed(from, leg.to, moved), scale)
-  }
+  if animation.pixel_scale is some(scale) { snapping.stays_between(from, leg.to, moved, scale) }
 }
 
 pub proof fn snapping_passes_a_value_only_with_the_curve(
@@ -279,6 +275,12 @@ pub proof fn snapping_passes_a_value_only_with_the_curve(
   claim if from == leg.to { value == from }
   claim if is_beyond(value, leg.to, from) { leg.curve.progress(elapsed) > 1.0 }
   claim if is_beyond(value, from, leg.to) { leg.curve.progress(elapsed) < 0.0 }
+
+  follows_its_leg(animation, clock, pass, into_pass, index)
+  every_answer_is_finite(leg.curve, elapsed)
+  if animation.pixel_scale is some(scale) {
+    snapping.passes_only_with_the_curve(from, leg.to, leg.curve.progress(elapsed), scale)
+  }
 }
 
 // The second moment is the later in the leg's own time, which a backward pass rewinds.
@@ -325,47 +327,27 @@ pub proof fn snapped_value_is_never_minus_zero(animation: Animation, clock: Int)
   claim not identical(animation.at(clock).value, -0.0)
 }
 
+// At any other moment, both are exactly on the same given value, by the laws above.
 pub proof fn snapping_moves_half_a_pixel_at_most(
   unsnapped: Animation,
   scaled: Animation,
   scale: F32,
   clock: Int,
+  pass: u64,
+  into_pass: Int,
+  index: Int,
 ) {
+  spec time = forward_time(scaled, pass, into_pass)
+
   require differs_by_scale(unsnapped, scaled, scale)
+  require is_moment(scaled, clock, pass, into_pass), is_in_leg(scaled.legs, time, index)
 
-  claim is_within_half_a_pixel(scaled.at(clock).value, unsnapped.at(clock).value, scale)
+  spec from = value_before(scaled, index)
 
-  length = duration(scaled.legs)
-  if clock < scaled.start {
-    waits_on_its_beginning(unsnapped, clock)
-    waits_on_its_beginning(scaled, clock)
-  } else if has_ended(scaled, clock) {
-    rests_on_its_end(unsnapped, clock)
-    rests_on_its_end(scaled, clock)
-  } else {
-    pass = u64((clock - scaled.start) / length)
-    into_pass = (clock - scaled.start) % length
-    prove if scaled.passes is :times(count) { pass < count }
-    prove is_moment(scaled, clock, pass, into_pass)
-    time = forward_time(scaled, pass, into_pass)
-    if time == length {
-      backward_pass_opens_on_the_last_value(unsnapped, clock, pass)
-      backward_pass_opens_on_the_last_value(scaled, clock, pass)
-    } else {
-      index = timeline.leg_at(scaled.legs, time, scaled.legs.size)
-      leg = scaled.legs[index]
-      elapsed = timeline.fraction(time - time_before(scaled.legs, index), leg)
-      follows_its_leg(unsnapped, clock, pass, into_pass, index)
-      follows_its_leg(scaled, clock, pass, into_pass, index)
-      every_answer_is_finite(leg.curve, elapsed)
-      if timeline.is_gentle(leg.curve) { only_a_handle_overshoots(leg.curve, elapsed) }
-      snapping.is_near(
-        value_before(scaled, index),
-        leg.to,
-        leg.curve,
-        leg.curve.progress(elapsed),
-        scale,
-      )
-    }
-  }
+  tested claim is_within_half_a_pixel(
+    scaled.at(clock).value,
+    unsnapped.at(clock).value,
+    from,
+    scale,
+  )
 }

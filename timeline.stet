@@ -101,20 +101,21 @@ pub spec fn value_along(from: F32, leg: Leg, gone: Int, pixel_scale: F32?) -> F3
   require 0 <= gone < leg.duration
 
   if gone == 0 { return shown(from, pixel_scale) }
-  value = placed(from, leg.to, model.answer(leg.curve, fraction(gone, leg)))
-  scale = pixel_scale else return value
-  snapped(from, leg.to, leg.curve, value, scale)
+  moved = model.answer(leg.curve, fraction(gone, leg))
+  scale = pixel_scale else return placed(from, leg.to, moved)
+  snapped(from, leg.to, moved, scale)
 }
 
-// Where a value on its way between these two is snapped to.
-pub spec fn snapped(from: F32, to: F32, curve: Curve, value: F32, scale: F32) -> F32 {
+// Where a thing that has moved this far from one value to another is snapped to.
+pub spec fn snapped(from: F32, to: F32, moved: F32, scale: F32) -> F32 {
   opaque
 
-  pixel = nearest_pixel(value, scale)
-  (low, high) = if from <= to { (from, to) } else { (to, from) }
-  if is_gentle(curve) and pixel < low { return shown(low, scale) }
-  if is_gentle(curve) and pixel > high { return shown(high, scale) }
-  shown(pixel, scale)
+  if from == to { return shown(from, scale) }
+  if overflows(from, to, moved) { return placed(from, to, moved) }
+  pixel = nearest_pixel(from, to, moved, scale)
+  if is_beyond(pixel, from, to) and moved >= 0.0 { return shown(from, scale) }
+  if is_beyond(pixel, to, from) and moved <= 1.0 { return shown(to, scale) }
+  shown(stopped(pixel), scale)
 }
 
 // Whether a value is on the far side of one end of a leg, as seen from the other.
@@ -125,14 +126,28 @@ pub spec fn is_beyond(value: F32, end: F32, other_end: F32) -> Bool {
 // Whether neither handle overshoots.
 pub spec fn is_gentle(curve: Curve) -> Bool { 0.0 <= curve.y1 <= 1.0 and 0.0 <= curve.y2 <= 1.0 }
 
-// From 10^9 on, a value is already the nearest F32 to its pixel.
-pub spec fn nearest_pixel(value: F32, scale: F32) -> F32 {
+pub spec fn nearest_pixel(from: F32, to: F32, moved: F32, scale: F32) -> F32 {
   opaque
 
-  claim if value.is_finite() and is_pixel_scale(scale) { result.is_finite() }
+  pixel_after(from, moved * (to - from), scale)
+}
 
-  if value.abs() >= 1e9 { return value }
-  F32((F64(value) * F64(scale) + 0.5).floor() / F64(scale))
+pub spec fn pixel_after(from: F32, step: F32, scale: F32) -> F32 {
+  F32(rounded_sum(F64(from) * F64(scale), F64(step) * F64(scale)) / F64(scale))
+}
+
+// The whole part of `beginning` has no say in which way the sum is rounded.
+pub spec fn rounded_sum(beginning: F64, more: F64) -> F64 {
+  opaque
+
+  whole_part(beginning) + whole_part(beginning - whole_part(beginning) + 0.5 + more)
+}
+
+// From 2^52 on, a number is already whole.
+pub spec fn whole_part(number: F64) -> F64 {
+  opaque
+
+  if number.abs() < 4_503_599_627_370_496.0 { number.floor() } else { number }
 }
 
 pub spec fn fraction(gone: Int, leg: Leg) -> F32 {
@@ -142,7 +157,15 @@ pub spec fn fraction(gone: Int, leg: Leg) -> F32 {
 }
 
 pub spec fn placed(from: F32, to: F32, moved: F32) -> F32 {
-  value = if moved == 1.0 { to } else { from + moved * (to - from) }
+  stopped(if moved == 1.0 { to } else { from + moved * (to - from) })
+}
+
+pub spec fn overflows(from: F32, to: F32, moved: F32) -> Bool {
+  not (0.0 <= moved <= 1.0) and not (from + moved * (to - from)).is_finite()
+}
+
+// A value stops at the largest finite number.
+pub spec fn stopped(value: F32) -> F32 {
   if value > F32.max_value() { return F32.max_value() }
   if value < F32.min_value() { return F32.min_value() }
   value
@@ -174,9 +197,9 @@ pub spec fn differs_by_scale(unsnapped: Animation, scaled: Animation, scale: F32
     )
 }
 
-// Both sides are in device pixels. Rounding to an F32 moves a number by up to 2^-24 of itself,
-// which is just under 6e-8.
-pub spec fn is_within_half_a_pixel(value: F32, unsnapped: F32, scale: F32) -> Bool {
-  (F64(value) - F64(unsnapped)).abs() * F64(scale)
-    <= 0.5 + 6e-8 * (F64(unsnapped).abs() * F64(scale) + 1.0)
+// Both sides are in device pixels. Rounding to an F32 moves a number by just under 6e-8 of itself.
+// That happens to both values, and to the distance from the value that their leg began on.
+pub spec fn is_within_half_a_pixel(value: F32, unsnapped: F32, from: F32, scale: F32) -> Bool {
+  size = 2.0 * F64(unsnapped).abs() + (F64(unsnapped) - F64(from)).abs()
+  (F64(value) - F64(unsnapped)).abs() * F64(scale) <= 0.5 + 6e-8 * (size * F64(scale) + 1.0)
 }

@@ -11,9 +11,7 @@ pub proof fn height_is_finite(y1: F32, y2: F32, t: F32) {
   s = 1.0 - F64(t)
   between_handles = s * F64(y1) + F64(t) * F64(y2)
   share = 3.0 * s * F64(t)
-  prove between_handles.abs() <= 3.5e38
   prove 0.0 <= share <= 0.76
-  prove (share * between_handles).abs() <= 2.7e38
   prove (wide_y(F64(y1), F64(y2), F64(t)) - share * between_handles).abs() <= 1e30
   prove wide_y(F64(y1), F64(y2), F64(t)).abs() <= 3e38
 }
