@@ -83,6 +83,10 @@ pub proof fn only_a_handle_turns_back(curve: Curve, earlier: F32, later: F32) {
   require earlier <= later, 0.0 <= curve.y1 <= 1.0, 0.0 <= curve.y2 <= 1.0
 
   claim curve.progress(earlier) <= curve.progress(later)
+
+  only_a_handle_overshoots(curve, earlier)
+  only_a_handle_overshoots(curve, later)
+  brackets.height_keeps_order(curve, earlier, later)
 }
 
 // The rest are about keyframed animations. A pass's number is a u64, since more can go by than an
