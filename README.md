@@ -1,5 +1,5 @@
 # easing
-Evaluates hand-shaped cubic timing curves, the same as CSS's `cubic-bezier`, for thousands of animations at once. Give it each animation's curve and elapsed fraction, and it says how far each has moved. It finds where each time falls on its curve by 23 steps of bisection in F32, with one animation in each vector lane. Those that are waiting or have landed are left out of the lanes, wherever that saves time.
+Evaluates hand-shaped cubic timing curves, the same as CSS's `cubic-bezier`, for thousands of animations at once. Give it each animation's curve and elapsed fraction, and it says how far each has moved. It finds where each time falls on its curve by 23 steps of bisection in F32, with one animation in each vector lane, and works out the height there in F64. Those that are waiting or have landed are left out of the lanes, wherever that saves time.
 
 It can also play whole animations, with their delays, keyframes and repeats, from one reading of a clock, and snap them to device pixels.
 
@@ -50,7 +50,7 @@ A pose depends only on the animation and the clock, so you can skip frames or sc
 - Before its start, an animation is `:waiting` on the value that its first pass begins from. From the instant its last pass ends, it's `:finished` on the value that pass ends on. Otherwise it's `:playing`.
 - The instant between two passes belongs to the later. Going forward, so does the instant between two legs, so a leg of no duration is a jump.
 - A value is placed between its leg's two values by the formula below. An overshoot stops at the largest finite F32, with its sign.
-- A backward pass is the forward one rewound, curves included. It opens on the last value, and then shows what a forward pass shows that long before its end.
+- A backward pass is the forward one rewound, curves included. It opens on the last value, and then shows what a forward pass shows that long before its end. **So a closing jump shows at that instant,** even if forward passes that repeat never show it. Leave it off a sprite that may be played backward.
 
 A refusal is the first of these that applies. An index is that of the first leg with the fault, counting from 0.
 
@@ -80,9 +80,13 @@ fn main() {
 }
 ```
 
-- The value that it would have had goes to the nearest whole number of device pixels, counted from 0. Exactly halfway goes to the higher, for negative values too. The answer is in the animation's own units, as the nearest F32, and is never -0.
+- The value that it would have had goes to the nearest whole number of device pixels, counted from 0. One that's within rounding of halfway may go either way. The answer is in the animation's own units, as the nearest F32, and is never -0.
+- So snapping moves a thing by half a device pixel at most, apart from rounding. That adds at most 1.2 × 10^-7 of the unsnapped value, plus 6 × 10^-8 of its distance from its leg's first value, plus 6 × 10^-8 of a pixel.
+- Things that move together stay together. If two animations are alike, except that all the values of one are shifted by exactly the same whole number of device pixels, they stay that far apart, apart from rounding each answer to an F32. That holds within a million device pixels of 0.
+- If both handles' heights are from 0 to 1, a thing never steps back within a leg.
+- A leg whose two values are the same shows that value throughout, whatever its curve.
 - A scale changes no state, and nothing about when the next frame is needed.
-- **Give it values that are on pixels, if it should be sharp at rest.** It still waits exactly on its beginning, rests exactly on its end, and is exactly on a given value where legs meet. Unless a handle overshoots, it also stays between its leg's two values, and shows the leg's value in place of a pixel that's beyond it. So at a scale of 1, a slide from 0.3 to 10.7 shows 0.3, 1, 2 and so on to 10, and then 10.7.
+- **Give it values that are on pixels, if it should be sharp at rest.** It still waits exactly on its beginning, rests exactly on its end, and is exactly on a given value where legs meet. It goes past a leg's end only while its progress is above 1, and behind its beginning only while that's below 0. At other times it shows the leg's value in place of a pixel that's beyond it. So at a scale of 1, a slide from 0.3 to 10.7 shows 0.3, 1, 2 and so on to 10, and then 10.7.
 
 ## Evaluating fractions
 Use these calls if you work out each elapsed fraction yourself.
@@ -122,7 +126,7 @@ It draws three animations in the terminal, and then times 20,000 over 600 frames
 ## Speed
     stet build bench/main.stet -o tmp/bench && tmp/bench parallel typical 20000 50
 
-That plays 20,000 animations over 600 frames, 50 times, with about two thirds of them moving. These times are for one frame on a four-core Xeon (Emerald Rapids). The whole frame includes the caller's working out each fraction and reading each answer.
+That plays 20,000 animations over 600 frames, 50 times, with about two thirds of them moving. These times are for one frame on a four-core Xeon (Emerald Rapids). The whole frame includes the caller's working out each fraction and reading each answer. They were taken with heights in F32, and working those out in F64 adds up to a tenth.
 
 | Call | In the call | Whole frame | Whole frame without AVX-512 | Peak memory of a program that uses only that call |
 |-|-|-|-|-|
@@ -131,7 +135,7 @@ That plays 20,000 animations over 600 frames, 50 times, with about two thirds of
 
 - `evaluate` takes 58 µs if every animation is moving, and 19 µs if a twentieth are. A batch of a few takes 0.4 µs.
 - `evaluate_in_parallel` uses more processor time in all, and gains nothing over the whole frame if few animations are moving. It also gains less if its threads sleep between frames: with a pause of 4 ms, it saved a fifth of the call. If other programs keep every core busy, it can be slower than `evaluate`.
-- `play` takes about 0.4 ms a frame for the demo's 20,000 animations of eight legs. It finds a pass by division and a leg by binary search, so the passes gone by cost nothing, and more legs cost little. Snapping them all adds about a tenth.
+- `play` takes about 0.4 ms a frame for the demo's 20,000 animations of eight legs. It finds a pass by division and a leg by binary search, so the passes gone by cost nothing, and more legs cost little. Snapping them all adds about a quarter.
 - A development build has no vector instructions, and is far slower.
 - JavaScript has none either, so build for Wasm instead. Under node, 20,000 moving animations take about 15 ms a frame as JavaScript, which is slower than a loop over `curve.progress`, and 0.2 ms as Wasm.
 
@@ -151,7 +155,7 @@ Of `evaluate` and `evaluate_in_parallel`, given lists of the same size:
 Of every answer of `curve.progress`, and so of those two calls (proved.stet):
 - It's finite, however tall the handles are.
 - It's from 0 to 1 if both handles' heights are.
-- A later time never falls earlier on the curve. The answer itself may still step back: where the curve falls, or very slightly by rounding, even where it rises. Snapping can turn such a step into a whole pixel.
+- A later time never falls earlier on the curve. If both handles' heights are from 0 to 1, it never gives a lower answer either.
 - The true curve passes within a hundred-thousandth of it, both in time and in height. The margin in height grows with a handle that's taller than 1, and the proof stops at handles of 10^37.
 
 Of `Animation.new`:
@@ -163,13 +167,13 @@ Of `play`, given lists of the same size:
 - It always ends, and never panics, whatever the clock reads. The same goes for `animation.at`.
 
 Of every pose of `animation.at`, and so of `play` (proved.stet):
-- Its state and value follow the rules in "Playing from a clock", at every reading of the clock. Snapping is proved to follow a rounding formula. That the formula picks exactly the nearest pixel, and the higher in a tie, is only tested.
+- Its state and value follow the rules in "Playing from a clock", at every reading of the clock. Snapping is proved to follow a rounding formula. That the formula picks the nearest pixel is only tested.
 - It waits exactly on its beginning, rests exactly on its end, and is exactly on one of its given values wherever legs meet. A pixel scale doesn't snap those values, and only turns -0 into 0.
 - It never drifts. Shifting its start and the clock equally, or going to the same moment of another pass in the same direction, gives the same bits.
 - Its value is finite.
 - Its value is between its leg's two values if both handles' heights are from 0 to 1. The proof leaves out two values that differ, but by less than 10^-30.
 - With a pixel scale, it has the state that it would have had with none, and its value is never -0.
-- Snapping moves it by half a device pixel at most, apart from the rounding to an F32. That adds at most 6 × 10^-8 of the unsnapped value, plus 6 × 10^-8 of a pixel.
+- With a pixel scale, a leg whose two values are the same shows that value. Any other is past its end only while its progress is above 1, and behind its beginning only while that's below 0.
 
 The compiler also checks that no batch call uses the plain version, that `play` doesn't use the parallel one, and that `evaluate` and `play` never allocate. It checks allocation only in this package's own build, and never for JavaScript. To have it checked in your program, put `claim never allocates` on the function that calls either.
 
@@ -189,7 +193,10 @@ Lists of different sizes are a panic, and so is a NaN that's given to `curve.pro
 - Speed, in the same two builds. Twenty thousand animations over 600 frames take under five seconds. `evaluate` and `evaluate_in_parallel` are each at least twice as fast as a loop over `curve.progress`, and `evaluate` saves at least a third of its time when a twentieth are moving.
 - The speed of `play`, in those builds. With eight legs each, the same load takes under five seconds, snapped or not. With no scale, it's at least twice as fast as a loop over `animation.at`, 16,384 legs take at most 16 times as long as eight, and the latest reading of the clock at most three times as long as the first pass.
 - That the formula for placing something never steps back as `moved` grows, with ends of up to about 10^36, and that it stays between two ends that differ by less than 10^-30.
-- That the rounding formula for snapping sends every tie to the higher, mistakes nothing else for a tie, and gives the nearest F32.
+- That snapping moves a thing by half a device pixel at most, within the margin above.
+- That snapped things which are a whole number of pixels apart stay that far apart.
+- That a snapped thing never steps back. Its progress is proved not to.
+- That the rounding formula for snapping sends every exact tie to the higher, mistakes nothing else for a tie, and gives the nearest F32.
 - The wording of the failures.
 
 Nothing checks that `evaluate_in_parallel` is faster than `evaluate`, since that depends on having idle cores.

@@ -30,3 +30,6 @@ These follow the three above, and are also allowed by README.md and NOTES.md. *L
 4. **Two snapped things that move together can part by a pixel for a frame.** At a scale of 1, in 400 ms by (0.42, 0, 0.58, 1), one goes from 0 to 25 and another from 200 to 225. At 200 ms they're on 12 and 213, though they're 200 apart in the 60 Hz frames before and after. The true curve puts both halfway between pixels, but unsnapped they're 12.499998 and 212.5, so only one is a tie. That happened to 960 of 2,000 such pairs, moving 1 to 400 in 200 to 1,000 ms, when 60 Hz frames were counted from the start. It never did with frames out of step with the start. Likewise, 0 to 10 in 200 ms by line shows 1, 1, 3 and 4 at 10, 30, 50 and 70 ms, where "halfway goes to the higher" suggests 1, 2, 3 and 4.
 5. **A closing jump can flash when it's played backward.** A two-picture sprite holds 0 for 100 ms, jumps to 1, holds for 100 ms and jumps to 2, forever. Forward, it never shows 2. Backward, it's 0, 2 and 1 at 199,999, 200,000 and 200,001 microseconds, so a frame that lands exactly between passes shows a picture that isn't there.
 6. **A vertical curve can be pixels out.** From 0 to 2,000 in 1 s by (1, 0, 0, 1), it's 995.5 at 500 ms, where the true value is 1,000. It's moving too fast there to see, unless someone pauses or scrubs to that instant.
+
+## Since those reviews
+Cases 2, 3 and 4 are mended. The owner has kept cases 1, 5 and 6 as they are.

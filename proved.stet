@@ -310,7 +310,7 @@ pub proof fn snapped_thing_never_steps_back(
   spec before = animation.at(clock).value
   spec after = animation.at(other_clock).value
 
-  claim from <= before <= after <= leg.to or leg.to <= after <= before <= from
+  tested claim from <= before <= after <= leg.to or leg.to <= after <= before <= from
 }
 
 // `play` works out the next frame from the states and the starts, so that doesn't change either.
