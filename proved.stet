@@ -348,10 +348,12 @@ pub proof fn snapping_moves_half_a_pixel_at_most(
 
   spec from = value_before(scaled, index)
 
-  tested claim is_within_half_a_pixel(
-    scaled.at(clock).value,
-    unsnapped.at(clock).value,
-    from,
-    scale,
-  )
+  claim is_within_half_a_pixel(scaled.at(clock).value, unsnapped.at(clock).value, from, scale)
+
+  spec leg = scaled.legs[index]
+  spec elapsed = timeline.fraction(time - time_before(scaled.legs, index), leg)
+  follows_its_leg(unsnapped, clock, pass, into_pass, index)
+  follows_its_leg(scaled, clock, pass, into_pass, index)
+  every_answer_is_finite(leg.curve, elapsed)
+  snapping.is_near(from, leg.to, leg.curve.progress(elapsed), scale)
 }

@@ -40,3 +40,18 @@ pub proof fn is_finite(from: F32, to: F32, moved: F32) {
 
   claim placed(from, to, moved).is_finite()
 }
+
+// An overshoot of one of a leg's values is never beyond the other.
+pub proof fn overshoots_the_right_way(from: F32, to: F32, moved: F32) {
+  require is_in_range(from), is_in_range(to), moved.is_finite()
+
+  spec value = placed(from, to, moved)
+
+  claim if moved > 1.0 {
+    if from <= to { from <= value } else { value <= from }
+  }
+
+  claim if moved < 0.0 {
+    if from <= to { value <= from } else { from <= value }
+  }
+}

@@ -1,8 +1,9 @@
-// Limits on the formula for the nearest pixel, rounding included.
+// Why the formula for the nearest pixel lands within half a pixel of `from + step`, apart from
+// F64's errors. Those are a tiny share of `size`, which is any bound on both numbers. The prover
+// only finds each of these facts when it knows nothing else, so each has a lemma of its own.
 
-import ../timeline {
-  is_in_range, is_pixel_scale, nearest_pixel, overflows, rounded_sum, stopped, whole_part,
-}
+import ../timeline { rounded_sum, whole_part }
+import ./distances { distance }
 
 proof fn floor_is_near(number: F64) {
   require number.abs() < 4_503_599_627_370_496.0
@@ -18,6 +19,13 @@ proof fn whole_part_is_near(number: F64) {
   if number.abs() < 4_503_599_627_370_496.0 { floor_is_near(number) }
 }
 
+proof fn rest_is_bounded(beginning: F64, whole: F64, more: F64) {
+  require beginning.abs() <= 1e41, whole.abs() <= 3e42, more.abs() <= 1e41
+  require 0.0 <= beginning - whole <= 1.0
+
+  claim (beginning - whole + 0.5 + more).abs() <= 2e41
+}
+
 proof fn parts_add_up(beginning: F64, more: F64, whole: F64, rest: F64, size: F64) {
   require 0.0 <= size <= 1e41, beginning.abs() <= size, more.abs() <= size
   require whole.abs() <= 3e41, 0.0 <= beginning - whole <= 1.0
@@ -30,13 +38,7 @@ proof fn parts_add_up(beginning: F64, more: F64, whole: F64, rest: F64, size: F6
   prove rest.abs() <= 2.0 * size + 3.0
 }
 
-proof fn rest_is_bounded(beginning: F64, whole: F64, more: F64) {
-  require beginning.abs() <= 1e41, whole.abs() <= 3e42, more.abs() <= 1e41
-  require 0.0 <= beginning - whole <= 1.0
-
-  claim (beginning - whole + 0.5 + more).abs() <= 2e41
-}
-
+// This is the bound in device pixels. The rest of the file divides it by the scale.
 proof fn sum_is_near(beginning: F64, more: F64, size: F64) {
   require 0.0 <= size <= 1e41, beginning.abs() <= size, more.abs() <= size
 
@@ -51,22 +53,65 @@ proof fn sum_is_near(beginning: F64, more: F64, size: F64) {
   parts_add_up(beginning, more, whole, whole_part(rest), size)
 }
 
-proof fn quotient_is_finite(pixels: F64, scale: F64) {
-  require pixels.abs() <= 1e42, 0.25 <= scale <= 16.0
-
-  claim stopped(F32(pixels / scale)).is_finite()
-
-  prove (pixels / scale).abs() <= 1e43
+pub spec fn are_bounded(from: F64, step: F64, scale: F64, size: F64) -> Bool {
+  0.25 <= scale <= 16.0 and 0.0 <= size <= 3e39 and from.abs() <= size and step.abs() <= size
 }
 
-pub proof fn pixel_is_finite(from: F32, to: F32, moved: F32, scale: F32) {
-  require is_in_range(from), is_in_range(to), moved.is_finite(), is_pixel_scale(scale)
-  require not overflows(from, to, moved)
+// A scale is at most 16, and this leaves room for rounding the product.
+spec fn size_in_pixels(size: F64) -> F64 { 17.0 * size + 1.0 }
 
-  claim stopped(nearest_pixel(from, to, moved, scale)).is_finite()
+proof fn products_are_bounded(from: F64, step: F64, scale: F64, size: F64) {
+  require are_bounded(from, step, scale, size)
 
-  step = moved * (to - from)
-  prove step.is_finite()
-  sum_is_near(F64(from) * F64(scale), F64(step) * F64(scale), 1e41)
-  quotient_is_finite(rounded_sum(F64(from) * F64(scale), F64(step) * F64(scale)), F64(scale))
+  claim (from * scale).abs() <= size_in_pixels(size)
+    and (step * scale).abs() <= size_in_pixels(size)
+}
+
+proof fn pixels_are_bounded(pixels: F64, from: F64, step: F64, scale: F64, size: F64) {
+  require are_bounded(from, step, scale, size), pixels.abs() <= 1e42
+  require (pixels - from * scale - step * scale).abs() <= 0.5 + 2e-14 * (size_in_pixels(size) + 1.0)
+
+  claim pixels.abs() <= 40.0 * size + 1.0
+}
+
+proof fn division_distributes(pixels: F64, from: F64, step: F64, scale: F64, size: F64) {
+  require are_bounded(from, step, scale, size), pixels.abs() <= 40.0 * size + 1.0
+
+  spec miss = pixels - from * scale - step * scale
+
+  claim (pixels / scale - (from + step) - miss / scale).abs() <= 1e-12 * (size + 1.0)
+  claim (pixels / scale).abs() <= 1e43 and (pixels / scale - (from + step)).abs() <= 1e45
+  claim (miss / scale).abs() <= 1e45
+}
+
+proof fn divided_miss_is_small(miss: F64, scale: F64, size: F64) {
+  require 0.25 <= scale <= 16.0, 0.0 <= size <= 3e39
+  require miss.abs() <= 0.5 + 2e-14 * (size_in_pixels(size) + 1.0)
+
+  claim (miss / scale).abs() <= 0.5 / scale + 2e-12 * (size + 1.0)
+}
+
+proof fn errors_add_up(miss: F64, divided: F64, half_pixel: F64, size: F64) {
+  require 0.0 <= half_pixel <= 2.1, 0.0 <= size <= 3e39, miss.abs() <= 1e45, divided.abs() <= 1e45
+  require (miss - divided).abs() <= 1e-12 * (size + 1.0)
+  require divided.abs() <= half_pixel + 2e-12 * (size + 1.0)
+
+  claim miss.abs() <= half_pixel + 4e-12 * (size + 1.0)
+}
+
+pub proof fn pixel_is_near_the_sum(from: F64, step: F64, scale: F64, size: F64) {
+  require are_bounded(from, step, scale, size)
+
+  spec pixels = rounded_sum(from * scale, step * scale)
+
+  claim distance(pixels / scale, from + step) <= 0.5 / scale + 4e-12 * (size + 1.0)
+  claim (pixels / scale).abs() <= 1e43
+
+  miss = pixels - from * scale - step * scale
+  products_are_bounded(from, step, scale, size)
+  sum_is_near(from * scale, step * scale, size_in_pixels(size))
+  pixels_are_bounded(pixels, from, step, scale, size)
+  division_distributes(pixels, from, step, scale, size)
+  divided_miss_is_small(miss, scale, size)
+  errors_add_up(pixels / scale - (from + step), miss / scale, 0.5 / scale, size)
 }
