@@ -174,6 +174,7 @@ Of every pose of `animation.at`, and so of `play` (proved.stet):
 - Its value is between its leg's two values if both handles' heights are from 0 to 1. The proof leaves out two values that differ, but by less than 10^-30.
 - With a pixel scale, it has the state that it would have had with none, and its value is never -0.
 - With a pixel scale, it's within half a device pixel of where it would have been, apart from the margin for rounding that's given above.
+- With a pixel scale, it never steps back within a leg if both handles' heights are from 0 to 1.
 - With a pixel scale, a leg whose two values are the same shows that value. Any other is past its end only while its progress is above 1, and behind its beginning only while that's below 0.
 
 The compiler also checks that no batch call uses the plain version, that `play` doesn't use the parallel one, and that `evaluate` and `play` never allocate. It checks allocation only in this package's own build, and never for JavaScript. To have it checked in your program, put `claim never allocates` on the function that calls either.
@@ -195,7 +196,6 @@ Lists of different sizes are a panic, and so is a NaN that's given to `curve.pro
 - The speed of `play`, in those builds. With eight legs each, the same load takes under five seconds, snapped or not. With no scale, it's at least twice as fast as a loop over `animation.at`, 16,384 legs take at most 16 times as long as eight, and the latest reading of the clock at most three times as long as the first pass.
 - That the formula for placing something never steps back as `moved` grows, with ends of up to about 10^36, and that it stays between two ends that differ by less than 10^-30.
 - That snapped things which are a whole number of pixels apart stay that far apart.
-- That a snapped thing never steps back. Its progress is proved not to.
 - That the rounding formula for snapping sends every exact tie to the higher, mistakes nothing else for a tie, and gives the nearest F32.
 - The wording of the failures.
 

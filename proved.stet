@@ -7,6 +7,7 @@ import ./model
 import ./proofs/accuracy
 import ./proofs/brackets
 import ./proofs/heights
+import ./proofs/order
 import ./proofs/placing
 import ./proofs/snapping
 import ./timeline {
@@ -310,7 +311,26 @@ pub proof fn snapped_thing_never_steps_back(
   spec before = animation.at(clock).value
   spec after = animation.at(other_clock).value
 
-  tested claim from <= before <= after <= leg.to or leg.to <= after <= before <= from
+  claim from <= before <= after <= leg.to or leg.to <= after <= before <= from
+
+  spec begin = time_before(animation.legs, index)
+  spec first = timeline.fraction(earlier - begin, leg)
+  spec second = timeline.fraction(later - begin, leg)
+  follows_its_leg(animation, clock, pass, into_pass, index)
+  follows_its_leg(animation, other_clock, pass, other_into_pass, index)
+  order.fraction_keeps_order(earlier - begin, later - begin, leg)
+  only_a_handle_overshoots(leg.curve, first)
+  only_a_handle_overshoots(leg.curve, second)
+  only_a_handle_turns_back(leg.curve, first, second)
+  if animation.pixel_scale is some(scale) {
+    order.never_steps_back(
+      from,
+      leg.to,
+      leg.curve.progress(first),
+      leg.curve.progress(second),
+      scale,
+    )
+  }
 }
 
 // `play` works out the next frame from the states and the starts, so that doesn't change either.

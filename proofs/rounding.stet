@@ -11,7 +11,7 @@ proof fn floor_is_near(number: F64) {
   claim 0.0 <= number - number.floor() <= 1.0 and number.floor().abs() <= 1e16
 }
 
-proof fn whole_part_is_near(number: F64) {
+pub proof fn whole_part_is_near(number: F64) {
   require number.abs() <= 2e41
 
   claim 0.0 <= number - whole_part(number) <= 1.0 and whole_part(number).abs() <= 3e41
@@ -19,7 +19,7 @@ proof fn whole_part_is_near(number: F64) {
   if number.abs() < 4_503_599_627_370_496.0 { floor_is_near(number) }
 }
 
-proof fn rest_is_bounded(beginning: F64, whole: F64, more: F64) {
+pub proof fn rest_is_bounded(beginning: F64, whole: F64, more: F64) {
   require beginning.abs() <= 1e41, whole.abs() <= 3e42, more.abs() <= 1e41
   require 0.0 <= beginning - whole <= 1.0
 
@@ -39,7 +39,7 @@ proof fn parts_add_up(beginning: F64, more: F64, whole: F64, rest: F64, size: F6
 }
 
 // This is the bound in device pixels. The rest of the file divides it by the scale.
-proof fn sum_is_near(beginning: F64, more: F64, size: F64) {
+pub proof fn sum_is_near(beginning: F64, more: F64, size: F64) {
   require 0.0 <= size <= 1e41, beginning.abs() <= size, more.abs() <= size
 
   claim (rounded_sum(beginning, more) - beginning - more).abs() <= 0.5 + 2e-14 * (size + 1.0)
