@@ -34,6 +34,11 @@ pub fn value(edit rng: Rng) -> F32 {
   }
 }
 
+// A time from a leg's beginning to its end. It's often at or near either, or its middle.
+pub fn time_within(edit rng: Rng, duration: Int) -> Int {
+  (F64(samples.fraction(edit rng)) * F64(duration)).to_int_clamped(0, duration)
+}
+
 // The same animation with a made-up pixel scale.
 pub fn snapped(edit rng: Rng, plain: Animation) -> Animation {
   scale = pixel_scale(edit rng)
