@@ -5,6 +5,7 @@ import ./test/helpers {
 }
 import ./test/keyframe_samples
 import ./test/samples
+import ./test/slow_model { agrees_with_model, expected_pixel }
 
 test "an animation waits for its start, and is finished from the instant that it ends" {
   delayed = Animation.new(1000 * ms, 100.0, [leg(400 * ms, 300.0, ease)])
@@ -116,90 +117,6 @@ test "the latest and longest animation ends on time" {
 test "a given value of -0 keeps its sign" {
   zeros = Animation.new(0, -0.0, [leg(10, 1.0), leg(10, -0.0), leg(10, 1.0), leg(10, -0.0)])
   expect pose_of(zeros, each(-1, 0, 20, 40)).bits == F32(-0.0).bits()
-}
-
-// A value that's within rounding of halfway between pixels may go either way. So the model is asked
-// with that rounding against it and for it, which nearly always gives the same bits.
-fn agrees_with_model(given: Pose, animation: Animation, clock: Int) -> Bool {
-  pose = ExactPose.of(given)
-  low = ExactPose.of(expected_pose(animation, clock, -1e-15))
-  high = ExactPose.of(expected_pose(animation, clock, 1e-15))
-  pose == low or pose == high or (pose.state == low.state and low.value < pose.value < high.value)
-}
-
-// A slow model, from the rules' words. It steps through every pass and leg that has gone by. Before
-// a value is snapped, it's moved by `rounding` times the size of the numbers that it comes from.
-fn expected_pose(animation: Animation, clock: Int, rounding: F64) -> Pose {
-  scale = animation.pixel_scale
-  given: List<F32> = [animation.first_value] + animation.legs.map(item => item.to)
-  values = given.map(value => if scale is not none and value == 0.0 { F32(0) } else { value })
-  (first, last) = (values[0], values[values.size - 1])
-  length = animation.legs.sum(item => item.duration)
-  alternates = animation.direction is :alternate_from_forward | :alternate_from_backward
-  var is_rewound = animation.direction is :backward | :alternate_from_backward
-  if clock < animation.start {
-    return Pose { value: if is_rewound { last } else { first }, state: :waiting }
-  }
-
-  var time = clock - animation.start, passes_done = 0
-  while time >= length {
-    time -= length
-    passes_done += 1
-    if animation.passes == :times(passes_done) {
-      return Pose { value: if is_rewound { first } else { last }, state: :finished }
-    }
-
-    if alternates { is_rewound = not is_rewound }
-  }
-
-  if is_rewound { time = length - time }
-  for i, item in animation.legs {
-    if time < item.duration {
-      return Pose { value: expected_value(values[i], item, time, scale, rounding), state: :playing }
-    }
-
-    time -= item.duration
-  }
-
-  Pose { value: last, state: :playing }
-}
-
-fn expected_value(from: F32, along: Leg, time: Int, pixel_scale: F32?, rounding: F64) -> F32 {
-  if time == 0 { return from }
-  moved = along.curve.progress(F32(F64(time) / F64(along.duration)))
-  unsnapped = if moved == 1.0 { along.to } else { from + moved * (along.to - from) }
-  if not unsnapped.is_finite() { return expected_stop(unsnapped) }
-  scale = pixel_scale else return unsnapped
-
-  gone = F64(moved * (along.to - from))
-  position = F64(from) + gone + rounding * (F64(from).abs() + gone.abs())
-  pixel = expected_stop(expected_pixel(position, scale))
-  if min(from, along.to) <= pixel <= max(from, along.to) { return pixel }
-  if from == along.to { return from }
-  is_past_end = (pixel > from) == (along.to > from)
-  if is_past_end and moved <= 1.0 {
-    return if along.to == 0.0 { 0.0 } else { along.to }
-  }
-
-  if not is_past_end and moved >= 0.0 { return from }
-  pixel
-}
-
-// This finds the nearest pixel, and then the nearest F32, by comparing distances. Each product of
-// two F32s is exact.
-fn expected_pixel(value: F64, scale: F32) -> F32 {
-  exact = value * F64(scale)
-  (below, above) = (exact.floor(), exact.ceil())
-  pixels = if exact - below < above - exact { below } else { above }
-  if pixels == 0.0 { return 0.0 }
-
-  guess = F32(pixels / F64(scale))
-  candidates = [guess, guess.nextafter(F32.min_value()), guess.nextafter(F32.max_value())]
-  candidates.min_by(near => (F64(near) * F64(scale) - pixels).abs()) else panic("there are three")
-}
-
-fn expected_stop(value: F32) -> F32 {
-  if value.is_finite() { value } else if value > 0.0 { F32.max_value() } else { F32.min_value() }
 }
 
 test "a short animation agrees with the model at every microsecond" (seed: u32) {
@@ -417,17 +334,6 @@ test "the nearest pixel is right just beside a tie, at any scale" (seed: u32) {
   }
 }
 
-// The value that the leg which is playing began on. With no such leg, it's the value that's shown.
-fn Animation.leg_beginning_at(self, clock: Int) -> F32 {
-  var held = List<Leg>(), from = @first_value
-  for item in @legs {
-    held.extend([leg(item.duration, from), leg(0, item.to)])
-    from = item.to
-  }
-
-  Animation.new(@start, @first_value, held, @passes, @direction).at(clock).value
-}
-
 test "in a batch, a scale moves a thing by at most half a pixel, and changes nothing else" (
   seed: u32,
 ) {
@@ -445,7 +351,7 @@ test "in a batch, a scale moves a thing by at most half a pixel, and changes not
       expect pose.state == before.poses[i].state
       if mixed[i].pixel_scale is some(scale) {
         value = F64(before.poses[i].value)
-        gone = value - F64(mixed[i].leg_beginning_at(clock))
+        gone = value - F64(slow_model.position_at(mixed[i], clock).from)
         rounding = 1.2e-7 * value.abs() + 6e-8 * gone.abs()
         expect (F64(pose.value) - value).abs() <= 0.5 / F64(scale) + rounding
       } else {
