@@ -14,8 +14,10 @@ pub const wind_up = Curve.new(0.36, 0.0, 0.66, -0.56)
 
 pub fn leg(duration: Int, to: F32, curve: Curve = line) -> Leg { Leg { duration, curve, to } }
 
+pub const legs_with_a_jump = [leg(100 * ms, 10.0), leg(0, 50.0), leg(300 * ms, 20.0, ease)]
+
 // An animation of one leg that starts at 0.
-pub fn slide(from: F32, along: Leg, pixel_scale: F32?) -> Animation {
+pub fn slide(from: F32, along: Leg, pixel_scale: F32? = none) -> Animation {
   Animation.new(0, from, [along], pixel_scale: pixel_scale)
 }
 
