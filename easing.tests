@@ -47,6 +47,15 @@ test "each animation in a batch follows its own curve" {
   for i, expected in [F32(0.802403), -0.125, 1.125] { expect progress[i].is_near(expected, 1e-6) }
 }
 
+test "each call is a little short of halfway where a curve is vertical" {
+  vertical = Curve.new(1.0, 0.0, 0.0, 1.0)
+  var in_parallel = [F32.nan()]
+  evaluate_in_parallel([vertical], [0.5], edit in_parallel)
+  for answer in [vertical.progress(0.5), progress_of([vertical], [0.5])[0], in_parallel[0]] {
+    expect (answer - 0.49777).abs() <= 0.00001
+  }
+}
+
 expect progress_of([], []).is_empty()
 
 test "every animation starts exactly at 0 and lands exactly on 1" (seed: u32) {

@@ -2,7 +2,7 @@
 // tests of keyframed animations are in test/.
 
 import random
-import ./test/helpers { frame_of, leg, ms }
+import ./test/helpers { Frame, ease, finished, frame_of, leg, ms, playing, waiting }
 import ./test/keyframe_samples
 import ./test/samples
 import ./test/slow_model { agrees_with_model, expected_pixel }
@@ -18,6 +18,15 @@ test "a frame says when the next one is needed, and may be asked for again" {
   expect play(batch, 600 * ms, edit poses) == :not_needed
   expect play(batch, 50 * ms, edit poses) == :now
   expect poses == first_time
+}
+
+test "a toast needs frames while it holds, and none once it's gone" {
+  fade_in_and_out = [leg(200 * ms, 1.0, ease), leg(4000 * ms, 1.0, ease), leg(200 * ms, 0.0, ease)]
+  toasts = [0, 9000 * ms].map(start => Animation.new(start, 0.0, fade_in_and_out))
+  expect frame_of(toasts, each(200, 2000, 4200) * ms)
+    == Frame { poses: [playing(1.0), waiting(0.0)], next: :now }
+  expect frame_of(toasts, 4400 * ms)
+    == Frame { poses: [finished(0.0), waiting(0.0)], next: :at(9000 * ms) }
 }
 
 expect frame_of([], each(Int.min_value(), 0, Int.max_value())).next == :not_needed

@@ -4,7 +4,8 @@ import random
 import ../easing { Curve }
 import ../keyframes { Animation, Direction }
 import ./helpers {
-  ExactPose, bouncy, ease, finished, leg, legs_with_a_jump, ms, playing, pose_of, slide, waiting,
+  ExactPose, bouncy, ease, finished, frame_of, leg, legs_with_a_jump, ms, playing, pose_of, slide,
+  waiting,
 }
 import ./keyframe_samples
 import ./samples
@@ -41,6 +42,13 @@ test "the latest and longest animation ends on time" {
   longest = Animation.new(start, 0.0, [leg(1_000_000_000_000, 1.0)], :times(1_000_000))
   expect pose_of(longest, 2 * start - 1).state == :playing
   expect pose_of(longest, 2 * start) == finished(1.0)
+}
+
+test "the last microsecond of a day is still playing, though it's already on its end" {
+  day = 86_400_000_000
+  creep = slide(0.0, leg(day, 10.3))
+  expect pose_of(creep, day - 1) == playing(10.3)
+  expect pose_of(creep, day) == finished(10.3)
 }
 
 test "a leg of no duration is a jump" {
@@ -81,6 +89,17 @@ test "a pass may begin and end with a jump" {
   expect pose_of(backward, 1).is_playing_near(2.99)
   expect pose_of(backward, 99).is_playing_near(2.01)
   expect pose_of(backward, 100) == finished(1.0)
+}
+
+test "a sprite's closing jump shows only when it's played backward" {
+  pictures = [leg(100 * ms, 0.0), leg(0, 1.0), leg(100 * ms, 1.0), leg(0, 2.0)]
+  sprites = [Direction.forward, Direction.backward].map(direction => {
+    Animation.new(0, 0.0, pictures, :forever, direction)
+  })
+
+  expect frame_of(sprites, 199_999).poses == [playing(1.0), playing(0.0)]
+  expect frame_of(sprites, 200_000).poses == [playing(0.0), playing(2.0)]
+  expect frame_of(sprites, 200_001).poses == [playing(0.0), playing(1.0)]
 }
 
 test "passes may alternate, and the instant between two belongs to the later" {

@@ -39,6 +39,13 @@ test "a drawer moves from pixel to pixel, and one batch may mix scales" {
   expect pose_of(drawers[1], 395 * ms) == playing(0.0)
 }
 
+test "a phone's scale needn't be a whole number" {
+  sheet = slide(0.0, leg(400 * ms, 100.0, ease), 2.625)
+  expect pose_of(sheet, 100 * ms) == playing(F32(107) / 2.625)
+  expect pose_of(sheet, 200 * ms) == playing(F32(211) / 2.625)
+  expect pose_of(sheet, 400 * ms) == finished(100.0)
+}
+
 test "every leg and pass is snapped" {
   swinging = Animation.new(0, 0.0, legs_with_a_jump, :times(2), :alternate_from_forward, 2.0)
   expect pose_of(swinging, 33 * ms) == playing(3.5)
@@ -117,6 +124,13 @@ test "a thing is on a pixel until it lands between two" {
   expect pose_of(landing, 400 * ms) == finished(101.0)
 }
 
+test "the last microsecond of a day is still on a pixel" {
+  day = 86_400_000_000
+  creep = slide(0.0, leg(day, 10.3), 1.0)
+  expect pose_of(creep, day - 1) == playing(10.0)
+  expect pose_of(creep, day) == finished(10.3)
+}
+
 // Overshoots.
 
 test "an overshoot is snapped" {
@@ -165,6 +179,20 @@ test "a thing that winds up doesn't go past its end" {
   winding = slide(0.3, leg(2000 * ms, 10.7, wind_up), 1.0)
   expect pose_of(winding, 1000 * ms) == playing(-1.0)
   expect pose_of(winding, 1995 * ms) == playing(10.7)
+}
+
+test "on the way down too, a thing passes only the value that its curve does" {
+  bouncing = slide(10.7, leg(2000 * ms, 0.3, bouncy), 1.0)
+  expect pose_of(bouncing, 8333) == playing(10.7)
+  expect pose_of(bouncing, 16_666) == playing(10.0)
+  expect pose_of(bouncing, 1000 * ms) == playing(-1.0)
+  expect pose_of(bouncing, 1995 * ms) == playing(0.0)
+  expect pose_of(bouncing, 2000 * ms) == finished(0.3)
+
+  winding = slide(10.7, leg(2000 * ms, 0.3, wind_up), 1.0)
+  expect pose_of(winding, 8333) == playing(11.0)
+  expect pose_of(winding, 1000 * ms) == playing(12.0)
+  expect pose_of(winding, 1995 * ms) == playing(0.3)
 }
 
 test "a thing that overshoots within one pixel doesn't go behind its beginning" {
@@ -240,6 +268,17 @@ test "a thing that pauses halfway between two pixels goes from one to the other 
   // Each of these is a microsecond ahead of the one before, so a frame covers a millisecond.
   staggered = List.filled_by(ms + 1, i => Animation.new(-i, 0.0, pausing.legs, pixel_scale: 1.0))
   for clock in 2000 * ms..3000 * ms by ms { expect frame_of(staggered, clock).values().is_sorted() }
+}
+
+test "a thing that pauses on the way down never steps back up" {
+  pausing = slide(25.0, leg(5000 * ms, 0.0, pause), 1.0)
+  expect pose_of(pausing, 2000 * ms) == playing(13.0)
+  expect pose_of(pausing, 3000 * ms) == playing(12.0)
+  expect List.filled_by(1001, i => pose_of(pausing, (3000 - i) * ms).value).is_sorted()
+
+  rewound = Animation.new(0, 25.0, pausing.legs, direction: :backward, pixel_scale: 1.0)
+  expect pose_of(rewound, 2000 * ms) == playing(12.0)
+  expect pose_of(rewound, 3000 * ms) == playing(13.0)
 }
 
 test "a slow thing that pauses doesn't step back between frames" {
