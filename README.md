@@ -183,7 +183,7 @@ The compiler also checks that no batch call uses the plain version, that `play` 
 - They're about the source. They trust the compiler and std, and that a parallel loop gives a plain loop's result.
 - Those in proved.stet start from facts about the bisection's 2^24 - 1 brackets, which the compiler finds by going through them all. So a first check of this folder takes some seconds, and says that `survey` is slow to work out. A program that imports the package doesn't wait for that.
 - The true curve is the textbook formula in F64, `drawn` in model.stet.
-- The rules for keyframes, and the rounding formula for snapping, are those in timeline.stet, where a leg's elapsed fraction is divided in F64 and rounded to an F32.
+- The rules for keyframes are those in timeline.stet, where a leg's elapsed fraction is divided in F64 and rounded to an F32. Those for snapping are in pixel_rules.stet.
 - They say nothing about speed.
 
 ## What's checked at run time

@@ -4,6 +4,7 @@
 pub module
 
 import ./easing { Curve }
+import ./pixel_rules
 import ./plain
 import ./timeline { is_in_range, is_next_frame, time_before }
 import ./vector
@@ -272,7 +273,7 @@ fn without_minus_zero(value: F32) -> F32 {
 // pixel is beyond that value, the thing stops at the value, which is nearer still.
 fn Cue.snap(self, moved: F32, scale: F32) -> F32 {
   claim if is_in_range(@from) and is_in_range(@to) {
-    identical(timeline.shown(result, scale), timeline.snapped(@from, @to, moved, scale))
+    identical(pixel_rules.shown(result, scale), pixel_rules.snapped(@from, @to, moved, scale))
   }
 
   if @from == @to { return @from }
@@ -294,7 +295,7 @@ fn Cue.snap(self, moved: F32, scale: F32) -> F32 {
 // The whole pixels up to `from` are set aside until the rounding is done. So two legs that are a
 // whole number of pixels apart round the very same number, and can't go different ways.
 fn nearest_pixel(from: F32, to: F32, moved: F32, scale: F32) -> F32 {
-  claim identical(result, timeline.nearest_pixel(from, to, moved, scale))
+  claim identical(result, pixel_rules.nearest_pixel(from, moved * (to - from), scale))
 
   // An F64 holds the product of two F32s exactly.
   beginning = F64(from) * F64(scale)

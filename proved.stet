@@ -4,6 +4,7 @@
 import ./easing { Curve }
 import ./keyframes { Animation }
 import ./model
+import ./pixel_rules { differs_by_scale, is_beyond, is_within_half_a_pixel, shown }
 import ./proofs/accuracy
 import ./proofs/brackets
 import ./proofs/heights
@@ -11,8 +12,8 @@ import ./proofs/order
 import ./proofs/placing
 import ./proofs/snapping
 import ./timeline {
-  differs_by_scale, duration, forward_time, has_ended, is_backward, is_beyond, is_in_leg, is_moment,
-  is_within_half_a_pixel, last_value, shown, time_before, value_along, value_before,
+  duration, forward_time, has_ended, is_backward, is_in_leg, is_moment, last_value, time_before,
+  value_along, value_before,
 }
 
 // The point of the curve at which an animation is, from 0 at its beginning to 1 at its end.

@@ -1,10 +1,11 @@
 // The rules for keyframed animations, in the words of the proofs. None of this is built, and its
 // whole numbers never overflow. It reads only what a caller gave, and shares no helper or limit
-// with keyframes.stet.
+// with keyframes.stet. The rules for snapping are in pixel_rules.stet.
 
 import ./easing { Curve }
 import ./keyframes { Animation, AnimationError, Leg, NextFrame, Passes, Pose }
 import ./model
+import ./pixel_rules { shown, snapped }
 
 // How far into a forward pass this leg begins. One past the last leg gives the pass's duration.
 pub spec fn time_before(legs: [Leg], index: Int) -> Int {
@@ -91,9 +92,14 @@ pub spec fn is_in_leg(legs: [Leg], time: Int, index: Int) -> Bool {
   0 <= index < legs.size and time_before(legs, index) <= time < time_before(legs, index + 1)
 }
 
-// A value is shown bit for bit, except that with a pixel scale, -0 is shown as 0.
-pub spec fn shown(value: F32, pixel_scale: F32?) -> F32 {
-  if pixel_scale is not none and value == 0.0 { 0.0 } else { value }
+// The leg that this time of a forward pass is in, which is one of the first `count`.
+pub spec fn leg_at(legs: [Leg], time: Int, count: Int) -> Int {
+  require 0 <= count <= legs.size, 0 <= time < time_before(legs, count)
+  decreases count
+
+  claim is_in_leg(legs, time, result)
+
+  if time_before(legs, count - 1) <= time { count - 1 } else { leg_at(legs, time, count - 1) }
 }
 
 // The value once this much of a leg has gone by.
@@ -106,62 +112,19 @@ pub spec fn value_along(from: F32, leg: Leg, gone: Int, pixel_scale: F32?) -> F3
   snapped(from, leg.to, moved, scale)
 }
 
-// Where a thing that has moved this far from one value to another is snapped to.
-pub spec fn snapped(from: F32, to: F32, moved: F32, scale: F32) -> F32 {
-  opaque
-
-  if from == to { return shown(from, scale) }
-  if overflows(from, to, moved) { return placed(from, to, moved) }
-  pixel = nearest_pixel(from, to, moved, scale)
-  if is_beyond(pixel, from, to) and moved >= 0.0 { return shown(from, scale) }
-  if is_beyond(pixel, to, from) and moved <= 1.0 { return shown(to, scale) }
-  shown(stopped(pixel), scale)
-}
-
-// Whether a value is on the far side of one end of a leg, as seen from the other.
-pub spec fn is_beyond(value: F32, end: F32, other_end: F32) -> Bool {
-  other_end < end < value or value < end < other_end
-}
-
 // Whether neither handle overshoots.
 pub spec fn is_gentle(curve: Curve) -> Bool { 0.0 <= curve.y1 <= 1.0 and 0.0 <= curve.y2 <= 1.0 }
 
-pub spec fn nearest_pixel(from: F32, to: F32, moved: F32, scale: F32) -> F32 {
-  opaque
-
-  pixel_after(from, moved * (to - from), scale)
-}
-
-pub spec fn pixel_after(from: F32, step: F32, scale: F32) -> F32 {
-  F32(rounded_sum(F64(from) * F64(scale), F64(step) * F64(scale)) / F64(scale))
-}
-
-// The whole part of `beginning` has no say in which way the sum is rounded.
-pub spec fn rounded_sum(beginning: F64, more: F64) -> F64 {
-  opaque
-
-  whole_part(beginning) + whole_part(beginning - whole_part(beginning) + 0.5 + more)
-}
-
-// From 2^52 on, a number is already whole.
-pub spec fn whole_part(number: F64) -> F64 {
-  opaque
-
-  if number.abs() < 4_503_599_627_370_496.0 { number.floor() } else { number }
-}
-
+// The share of a leg that has gone by.
 pub spec fn fraction(gone: Int, leg: Leg) -> F32 {
   require 0 <= gone < leg.duration
 
   F32(F64(gone) / F64(leg.duration))
 }
 
+// Where a thing that has moved this far from one value to another is, with no pixel scale.
 pub spec fn placed(from: F32, to: F32, moved: F32) -> F32 {
   stopped(if moved == 1.0 { to } else { from + moved * (to - from) })
-}
-
-pub spec fn overflows(from: F32, to: F32, moved: F32) -> Bool {
-  not (0.0 <= moved <= 1.0) and not (from + moved * (to - from)).is_finite()
 }
 
 // A value stops at the largest finite number.
@@ -169,37 +132,4 @@ pub spec fn stopped(value: F32) -> F32 {
   if value > F32.max_value() { return F32.max_value() }
   if value < F32.min_value() { return F32.min_value() }
   value
-}
-
-// The leg that this time of a forward pass is in, which is one of the first `count`.
-pub spec fn leg_at(legs: [Leg], time: Int, count: Int) -> Int {
-  require 0 <= count <= legs.size, 0 <= time < time_before(legs, count)
-  decreases count
-
-  claim is_in_leg(legs, time, result)
-
-  if time_before(legs, count - 1) <= time { count - 1 } else { leg_at(legs, time, count - 1) }
-}
-
-// Whether the second animation is the first with this pixel scale.
-pub spec fn differs_by_scale(unsnapped: Animation, scaled: Animation, scale: F32) -> Bool {
-  unsnapped.pixel_scale is none
-    and identical(scaled.pixel_scale, some(scale))
-    and identical(
-      (
-        unsnapped.start,
-        unsnapped.first_value,
-        unsnapped.legs,
-        unsnapped.passes,
-        unsnapped.direction,
-      ),
-      (scaled.start, scaled.first_value, scaled.legs, scaled.passes, scaled.direction),
-    )
-}
-
-// Both sides are in device pixels. Rounding to an F32 moves a number by just under 6e-8 of itself.
-// That happens to both values, and to the distance from the value that their leg began on.
-pub spec fn is_within_half_a_pixel(value: F32, unsnapped: F32, from: F32, scale: F32) -> Bool {
-  size = 2.0 * F64(unsnapped).abs() + (F64(unsnapped) - F64(from)).abs()
-  (F64(value) - F64(unsnapped)).abs() * F64(scale) <= 0.5 + 6e-8 * (size * F64(scale) + 1.0)
 }

@@ -3,10 +3,8 @@
 // within half a pixel of it until it's rounded to an F32 too. Each of those roundings costs just
 // under 5.97e-8 of a number, and the way up to the margin's 6e-8 pays for F64's errors.
 
-import ../timeline {
-  is_in_range, is_pixel_scale, is_within_half_a_pixel, nearest_pixel, overflows, placed,
-  rounded_sum, stopped,
-}
+import ../pixel_rules { is_within_half_a_pixel, nearest_pixel, overflows, rounded_sum }
+import ../timeline { is_in_range, is_pixel_scale, placed, stopped }
 import ./distances { distance }
 import ./rounding
 
@@ -102,7 +100,7 @@ pub proof fn pixel_is_near(from: F32, to: F32, moved: F32, scale: F32) {
   require is_in_range(from), is_in_range(to), moved.is_finite(), is_pixel_scale(scale)
   require not overflows(from, to, moved)
 
-  spec pixel = stopped(nearest_pixel(from, to, moved, scale))
+  spec pixel = stopped(nearest_pixel(from, moved * (to - from), scale))
   spec unsnapped = placed(from, to, moved)
 
   claim pixel.is_finite()

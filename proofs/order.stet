@@ -2,7 +2,8 @@
 // keeps the order of its input, since rounding can make two numbers equal but can't swap them.
 
 import ../keyframes { Leg }
-import ../timeline { fraction, nearest_pixel, pixel_after, rounded_sum, snapped, whole_part }
+import ../pixel_rules { nearest_pixel, rounded_sum, snapped, whole_part }
+import ../timeline { fraction }
 import ./rounding
 import ./snapping { can_snap }
 
@@ -59,7 +60,7 @@ proof fn sum_keeps_order(beginning: F64, less: F64, more: F64) {
 proof fn pixel_keeps_order(from: F32, less: F32, more: F32, scale: F32) {
   require from.abs() <= 1e36, -3e36 <= less <= more <= 3e36, 0.25 <= scale <= 16.0
 
-  claim pixel_after(from, less, scale) <= pixel_after(from, more, scale)
+  claim nearest_pixel(from, less, scale) <= nearest_pixel(from, more, scale)
 
   beginning = F64(from) * F64(scale)
   (low, high) = (F64(less) * F64(scale), F64(more) * F64(scale))
@@ -87,9 +88,7 @@ pub proof fn never_steps_back(from: F32, to: F32, less: F32, more: F32, scale: F
   steps_keep_order(to - from, less, more)
   if from <= to {
     pixel_keeps_order(from, less * (to - from), more * (to - from), scale)
-    prove nearest_pixel(from, to, less, scale) <= nearest_pixel(from, to, more, scale)
   } else {
     pixel_keeps_order(from, more * (to - from), less * (to - from), scale)
-    prove nearest_pixel(from, to, more, scale) <= nearest_pixel(from, to, less, scale)
   }
 }

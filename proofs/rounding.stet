@@ -2,7 +2,7 @@
 // F64's errors. Those are a tiny share of `size`, which is any bound on both numbers. The prover
 // only finds each of these facts when it knows nothing else, so each has a lemma of its own.
 
-import ../timeline { rounded_sum, whole_part }
+import ../pixel_rules { rounded_sum, whole_part }
 import ./distances { distance }
 
 proof fn floor_is_near(number: F64) {

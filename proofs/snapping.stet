@@ -1,9 +1,7 @@
 // Limits on where snapping puts something, rounding included.
 
-import ../timeline {
-  is_beyond, is_in_range, is_pixel_scale, is_within_half_a_pixel, nearest_pixel, overflows, placed,
-  snapped, stopped,
-}
+import ../pixel_rules { is_beyond, is_within_half_a_pixel, nearest_pixel, overflows, snapped }
+import ../timeline { is_in_range, is_pixel_scale, placed, stopped }
 import ./distances
 import ./margin
 import ./placing
@@ -78,7 +76,7 @@ pub proof fn is_near(from: F32, to: F32, moved: F32, scale: F32) {
   if from == to or overflows(from, to, moved) {
     same_value_is_near(value, unsnapped, from, scale)
   } else {
-    pixel = stopped(nearest_pixel(from, to, moved, scale))
+    pixel = stopped(nearest_pixel(from, moved * (to - from), scale))
     margin.pixel_is_near(from, to, moved, scale)
     if value == pixel {
       stopping_short_is_near(value, pixel, unsnapped, from, scale)
