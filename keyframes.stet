@@ -4,7 +4,7 @@
 pub module
 
 import ./easing { Curve }
-import ./pixel_rules
+import ./pixels
 import ./plain
 import ./timeline { is_in_range, is_next_frame, time_before }
 import ./vector
@@ -251,71 +251,9 @@ fn Cue.exactly(state: State, value: F32) -> Cue {
   Cue { state, from: value, to: value, curve: straight, elapsed: 1.0 }
 }
 
-fn Cue.pose(self, moved: F32, pixel_scale: F32?) -> Pose {
-  value = if pixel_scale is some(scale) {
-    without_minus_zero(@snap(moved, scale))
-  } else {
-    kept_finite(place(@from, @to, moved))
-  }
-
-  Pose { value, state: @state }
-}
-
-fn kept_finite(value: F32) -> F32 { value.clamp(F32.min_value(), F32.max_value()) }
-
-fn without_minus_zero(value: F32) -> F32 {
-  claim identical(result, if value == 0.0 { 0.0 } else { value })
-
-  value + 0.0
-}
-
-// A thing may only be beyond one of its two values while its curve is. Otherwise, if the nearest
-// pixel is beyond that value, the thing stops at the value, which is nearer still.
-fn Cue.snap(self, moved: F32, scale: F32) -> F32 {
-  claim if is_in_range(@from) and is_in_range(@to) {
-    identical(pixel_rules.shown(result, scale), pixel_rules.snapped(@from, @to, moved, scale))
-  }
-
-  if @from == @to { return @from }
-
-  // `min` and `max` are slower than these, since they look for NaN and -0.
-  low = if @from < @to { @from } else { @to }
-  high = if @from > @to { @from } else { @to }
-  pixel = nearest_pixel(@from, @to, moved, scale)
-  if 0.0 <= moved <= 1.0 { return pixel.clamp(low, high) }
-
-  // An overshoot that overflows stops where it would with no scale.
-  unsnapped = place(@from, @to, moved)
-  if not unsnapped.is_finite() { return kept_finite(unsnapped) }
-
-  is_above = (moved > 1.0) == (@from < @to)
-  if is_above { pixel.clamp(low, F32.max_value()) } else { pixel.clamp(F32.min_value(), high) }
-}
-
-// The whole pixels up to `from` are set aside until the rounding is done. So two legs that are a
-// whole number of pixels apart round the very same number, and can't go different ways.
-fn nearest_pixel(from: F32, to: F32, moved: F32, scale: F32) -> F32 {
-  claim identical(result, pixel_rules.nearest_pixel(from, moved * (to - from), scale))
-
-  // An F64 holds the product of two F32s exactly.
-  beginning = F64(from) * F64(scale)
-  travel = F64(moved * (to - from)) * F64(scale)
-  whole = floor(beginning)
-  pixels = whole + floor(beginning - whole + 0.5 + travel)
-  F32(pixels / F64(scale))
-}
-
-// Every F64 from 2^52 on is whole already, and the prover can't bound the floor of one.
-fn floor(number: F64) -> F64 {
-  if number.abs() < 4_503_599_627_370_496.0 { number.floor() } else { number }
-}
-
-// This is README.md's formula for placing something, as test/readme.sh checks.
-fn place(from: F32, to: F32, moved: F32) -> F32 {
-  if moved == 1.0 { to } else { from + moved * (to - from) }
-}
-
-// Time stays in whole numbers until it's a fraction of one leg, so nothing drifts.
+// Time stays in whole numbers until it's a fraction of one leg, so nothing drifts. This and
+// `forward_cue` are inline to save `play` two calls for each animation, which offsets the cost of
+// snapping it.
 inline fn Animation.cue(self, clock: Int) -> Cue {
   claim not result.elapsed.is_nan()
 
@@ -362,3 +300,20 @@ fn Animation.is_backward(self, pass: u64) -> Bool {
 }
 
 fn Animation.last_value(self) -> F32 { @legs[@legs.size - 1].to }
+
+// What a cue shows once the bisection has said how far it has moved. An overshoot stops at the
+// largest finite number.
+fn Cue.pose(self, moved: F32, pixel_scale: F32?) -> Pose {
+  value = if pixel_scale is some(scale) {
+    pixels.snap(@from, @to, moved, scale)
+  } else {
+    place(@from, @to, moved).clamp(F32.min_value(), F32.max_value())
+  }
+
+  Pose { value, state: @state }
+}
+
+// This is README.md's formula for placing something, as test/readme.sh checks.
+fn place(from: F32, to: F32, moved: F32) -> F32 {
+  if moved == 1.0 { to } else { from + moved * (to - from) }
+}
