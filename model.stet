@@ -72,3 +72,6 @@ pub spec fn drawn(first: F32, second: F32, at: F32) -> F64 {
   s = 1.0 - t
   3.0 * s * s * t * F64(first) + 3.0 * s * t * t * F64(second) + t * t * t
 }
+
+// Whether a curve whose handles are at these heights is gentle, which is when neither overshoots.
+pub spec fn are_gentle(y1: F64, y2: F64) -> Bool { 0.0 <= y1 <= 1.0 and 0.0 <= y2 <= 1.0 }

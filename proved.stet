@@ -3,7 +3,7 @@
 
 import ./easing { Curve }
 import ./keyframes { Animation }
-import ./model
+import ./model { are_gentle }
 import ./pixel_rules { differs_by_scale, is_beyond, is_within_half_a_pixel, shown }
 import ./proofs/accuracy
 import ./proofs/brackets
@@ -73,7 +73,7 @@ pub proof fn every_answer_is_finite(curve: Curve, elapsed: F32) {
 }
 
 pub proof fn only_a_handle_overshoots(curve: Curve, elapsed: F32) {
-  require not elapsed.is_nan(), 0.0 <= curve.y1 <= 1.0, 0.0 <= curve.y2 <= 1.0
+  require not elapsed.is_nan(), are_gentle(curve.y1, curve.y2)
 
   claim 0.0 <= curve.progress(elapsed) <= 1.0
 
@@ -82,7 +82,7 @@ pub proof fn only_a_handle_overshoots(curve: Curve, elapsed: F32) {
 }
 
 pub proof fn only_a_handle_turns_back(curve: Curve, earlier: F32, later: F32) {
-  require earlier <= later, 0.0 <= curve.y1 <= 1.0, 0.0 <= curve.y2 <= 1.0
+  require earlier <= later, are_gentle(curve.y1, curve.y2)
 
   claim curve.progress(earlier) <= curve.progress(later)
 
@@ -247,7 +247,7 @@ pub proof fn stays_between_its_values(
   spec from = value_before(animation, index)
   spec value = animation.at(clock).value
 
-  require 0.0 <= leg.curve.y1 <= 1.0, 0.0 <= leg.curve.y2 <= 1.0
+  require are_gentle(leg.curve.y1, leg.curve.y2)
   require from == leg.to or (leg.to - from).abs() >= 1e-30
 
   claim from <= value <= leg.to or leg.to <= value <= from
@@ -305,9 +305,11 @@ pub proof fn snapped_thing_never_steps_back(
   require is_moment(animation, clock, pass, into_pass), is_in_leg(animation.legs, earlier, index)
   require is_moment(animation, other_clock, pass, other_into_pass)
   require is_in_leg(animation.legs, later, index), earlier <= later
-  require animation.pixel_scale is not none, timeline.is_gentle(animation.legs[index].curve)
 
   spec leg = animation.legs[index]
+
+  require animation.pixel_scale is not none, are_gentle(leg.curve.y1, leg.curve.y2)
+
   spec from = value_before(animation, index)
   spec before = animation.at(clock).value
   spec after = animation.at(other_clock).value

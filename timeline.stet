@@ -2,7 +2,6 @@
 // whole numbers never overflow. It reads only what a caller gave, and shares no helper or limit
 // with keyframes.stet. The rules for snapping are in pixel_rules.stet.
 
-import ./easing { Curve }
 import ./keyframes { Animation, AnimationError, Leg, NextFrame, Passes, Pose }
 import ./model
 import ./pixel_rules { shown, snapped }
@@ -111,9 +110,6 @@ pub spec fn value_along(from: F32, leg: Leg, gone: Int, pixel_scale: F32?) -> F3
   scale = pixel_scale else return placed(from, leg.to, moved)
   snapped(from, leg.to, moved, scale)
 }
-
-// Whether neither handle overshoots.
-pub spec fn is_gentle(curve: Curve) -> Bool { 0.0 <= curve.y1 <= 1.0 and 0.0 <= curve.y2 <= 1.0 }
 
 // The share of a leg that has gone by.
 pub spec fn fraction(gone: Int, leg: Leg) -> F32 {

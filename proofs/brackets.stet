@@ -3,7 +3,7 @@
 // proofs start from what it found. That takes some seconds, so only proved.stet imports this.
 
 import ../easing { Curve }
-import ../model { bisect, curve_y, parameter, step_count }
+import ../model { are_gentle, bisect, curve_y, parameter, step_count }
 import ./rising { are_neighbors }
 
 // The last bracket reaches 2^-24 to each side of its middle.
@@ -140,7 +140,7 @@ proof fn rises_across(
   half_width: F32,
   steps_left: Int,
 ) {
-  require 0.0 <= curve.y1 <= 1.0, 0.0 <= curve.y2 <= 1.0
+  require are_gentle(curve.y1, curve.y2)
   require earlier <= later, nests(low, high, half_width, steps_left)
   decreases steps_left
 
@@ -162,7 +162,7 @@ proof fn rises_across(
 spec fn height(curve: Curve, t: F32) -> F32 { curve_y(curve.y1, curve.y2, t) }
 
 pub proof fn height_keeps_order(curve: Curve, earlier: F32, later: F32) {
-  require earlier <= later, 0.0 <= curve.y1 <= 1.0, 0.0 <= curve.y2 <= 1.0
+  require earlier <= later, are_gentle(curve.y1, curve.y2)
 
   claim model.height_of(curve, earlier) <= model.height_of(curve, later)
 

@@ -1,6 +1,6 @@
 // Limits on a curve's height, rounding included.
 
-import ../model { curve_y, wide_y }
+import ../model { are_gentle, curve_y, wide_y }
 
 pub proof fn height_is_finite(y1: F32, y2: F32, t: F32) {
   require y1.is_finite(), y2.is_finite(), 0.0 < t < 1.0
@@ -17,7 +17,7 @@ pub proof fn height_is_finite(y1: F32, y2: F32, t: F32) {
 }
 
 pub proof fn height_stays_in_range(y1: F32, y2: F32, t: F32) {
-  require 0.0 <= y1 <= 1.0, 0.0 <= y2 <= 1.0, 0.0 < t < 1.0
+  require are_gentle(y1, y2), 0.0 < t < 1.0
 
   claim 0.0 <= curve_y(y1, y2, t) <= 1.0
 

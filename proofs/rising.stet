@@ -3,9 +3,7 @@
 // its beginning, where the errors shrink too, or at a height of 0.5 or 1, where both points round
 // to the same F32.
 
-import ../model { curve_y, wide_y }
-
-spec fn are_gentle(y1: F64, y2: F64) -> Bool { 0.0 <= y1 <= 1.0 and 0.0 <= y2 <= 1.0 }
+import ../model { are_gentle, curve_y, wide_y }
 
 // Whether u is 2^-24 further along the curve than t.
 pub spec fn are_neighbors(t: F64, u: F64) -> Bool {
@@ -140,7 +138,7 @@ proof fn rounds_to_one(y1: F64, y2: F64, t: F64) {
 }
 
 pub proof fn never_falls(y1: F32, y2: F32, at: F32, next: F32) {
-  require 0.0 <= y1 <= 1.0, 0.0 <= y2 <= 1.0, are_neighbors(F64(at), F64(next))
+  require are_gentle(y1, y2), are_neighbors(F64(at), F64(next))
 
   claim curve_y(y1, y2, at) <= curve_y(y1, y2, next)
 
