@@ -2,7 +2,7 @@
 // the batch calls, which are proved to give the same bits. No program needs to import this.
 
 import ./easing { Curve }
-import ./keyframes { Animation }
+import ./keyframes { Animation, Leg }
 import ./model { are_gentle }
 import ./pixel_rules { differs_by_scale, is_beyond, is_within_half_a_pixel, shown }
 import ./proofs/accuracy
@@ -12,8 +12,8 @@ import ./proofs/order
 import ./proofs/placing
 import ./proofs/snapping
 import ./timeline {
-  duration, forward_time, has_ended, is_backward, is_in_leg, is_moment, last_value, time_before,
-  value_along, value_before,
+  duration, forward_time, fraction, has_ended, is_backward, is_in_leg, is_moment, last_value,
+  leg_at, time_before, value_along, value_before,
 }
 
 // The point of the curve at which an animation is, from 0 at its beginning to 1 at its end.
@@ -94,6 +94,51 @@ pub proof fn only_a_handle_turns_back(curve: Curve, earlier: F32, later: F32) {
 // The rest are about keyframed animations. A pass's number is a u64, since more can go by than an
 // Int can count.
 
+// A reading of the clock, with the pass and the leg that it's said to fall in.
+pub data LegMoment { animation: Animation, clock: Int, pass: u64, into_pass: Int, index: Int }
+
+// Whether the clock really is that far into that pass, and in that leg.
+spec fn LegMoment.is_real(self) -> Bool {
+  is_moment(@animation, @clock, @pass, @into_pass) and is_in_leg(@animation.legs, @time(), @index)
+}
+
+// The time in a forward pass that shows the same. In a backward pass, it falls as the clock runs.
+spec fn LegMoment.time(self) -> Int { forward_time(@animation, @pass, @into_pass) }
+
+spec fn LegMoment.leg(self) -> Leg {
+  require @is_real()
+
+  @animation.legs[@index]
+}
+
+// The value that the leg begins from.
+spec fn LegMoment.from(self) -> F32 {
+  require @is_real()
+
+  value_before(@animation, @index)
+}
+
+spec fn LegMoment.into_leg(self) -> Int {
+  require @is_real()
+
+  @time() - time_before(@animation.legs, @index)
+}
+
+spec fn LegMoment.elapsed(self) -> F32 {
+  require @is_real()
+
+  fraction(@into_leg(), @leg())
+}
+
+spec fn LegMoment.progress(self) -> F32 {
+  require @is_real()
+
+  @leg().curve.progress(@elapsed())
+}
+
+// What the animation shows.
+spec fn LegMoment.value(self) -> F32 { @animation.at(@clock).value }
+
 pub proof fn state_follows_the_clock(animation: Animation, clock: Int) {
   spec state = animation.at(clock).state
 
@@ -127,26 +172,18 @@ pub proof fn rests_on_its_end(animation: Animation, clock: Int) {
   }
 }
 
-pub proof fn follows_its_leg(
-  animation: Animation,
-  clock: Int,
-  pass: u64,
-  into_pass: Int,
-  index: Int,
-) {
-  spec time = forward_time(animation, pass, into_pass)
-
-  require is_moment(animation, clock, pass, into_pass), is_in_leg(animation.legs, time, index)
+pub proof fn follows_its_leg(moment: LegMoment) {
+  require moment.is_real()
 
   claim identical(
-    animation.at(clock).value,
-    value_along(
-      value_before(animation, index),
-      animation.legs[index],
-      time - time_before(animation.legs, index),
-      animation.pixel_scale,
-    ),
+    moment.value(),
+    value_along(moment.from(), moment.leg(), moment.into_leg(), moment.animation.pixel_scale),
   )
+
+  // Dividing the time since the start finds this same pass, and this same time into it.
+  gone = moment.clock - moment.animation.start
+  length = moment.animation.pass_duration
+  prove gone / length == moment.pass and gone % length == moment.into_pass
 }
 
 pub proof fn backward_pass_opens_on_the_last_value(animation: Animation, clock: Int, pass: u64) {
@@ -184,6 +221,20 @@ pub proof fn passes_repeat(
   claim identical(animation.at(clock), animation.at(other_clock))
 }
 
+proof fn value_in_a_leg_is_finite(moment: LegMoment) {
+  require moment.is_real()
+
+  claim moment.value().is_finite()
+
+  (from, to) = (moment.from(), moment.leg().to)
+  follows_its_leg(moment)
+  every_answer_is_finite(moment.leg().curve, moment.elapsed())
+  placing.is_finite(from, to, moment.progress())
+  if moment.animation.pixel_scale is some(scale) {
+    snapping.is_finite(from, to, moment.progress(), scale)
+  }
+}
+
 // This goes through every case of the laws above, so it also shows that they leave none out.
 pub proof fn every_value_is_finite(animation: Animation, clock: Int) {
   claim animation.at(clock).value.is_finite()
@@ -202,15 +253,8 @@ pub proof fn every_value_is_finite(animation: Animation, clock: Int) {
     if time == length {
       backward_pass_opens_on_the_last_value(animation, clock, pass)
     } else {
-      index = timeline.leg_at(animation.legs, time, animation.legs.size)
-      leg = animation.legs[index]
-      elapsed = timeline.fraction(time - time_before(animation.legs, index), leg)
-      follows_its_leg(animation, clock, pass, into_pass, index)
-      every_answer_is_finite(leg.curve, elapsed)
-      from = value_before(animation, index)
-      moved = leg.curve.progress(elapsed)
-      placing.is_finite(from, leg.to, moved)
-      if animation.pixel_scale is some(scale) { snapping.is_finite(from, leg.to, moved, scale) }
+      index = leg_at(animation.legs, time, animation.legs.size)
+      value_in_a_leg_is_finite(LegMoment { animation, clock, pass, into_pass, index })
     }
   }
 }
@@ -233,106 +277,64 @@ pub proof fn legs_meet_on_a_given_value(
   }
 }
 
-pub proof fn stays_between_its_values(
-  animation: Animation,
-  clock: Int,
-  pass: u64,
-  into_pass: Int,
-  index: Int,
-) {
-  require is_moment(animation, clock, pass, into_pass)
-  require is_in_leg(animation.legs, forward_time(animation, pass, into_pass), index)
+pub proof fn stays_between_its_values(moment: LegMoment) {
+  require moment.is_real()
 
-  spec leg = animation.legs[index]
-  spec from = value_before(animation, index)
-  spec value = animation.at(clock).value
+  spec from = moment.from()
+  spec to = moment.leg().to
+  spec curve = moment.leg().curve
 
-  require are_gentle(leg.curve.y1, leg.curve.y2)
-  require from == leg.to or (leg.to - from).abs() >= 1e-30
+  require are_gentle(curve.y1, curve.y2), from == to or (to - from).abs() >= 1e-30
 
-  claim from <= value <= leg.to or leg.to <= value <= from
+  claim from <= moment.value() <= to or to <= moment.value() <= from
 
-  spec gone = forward_time(animation, pass, into_pass) - time_before(animation.legs, index)
-  spec elapsed = timeline.fraction(gone, leg)
-  follows_its_leg(animation, clock, pass, into_pass, index)
-  only_a_handle_overshoots(leg.curve, elapsed)
-  spec moved = leg.curve.progress(elapsed)
-  placing.stays_between(from, leg.to, moved)
-  if animation.pixel_scale is some(scale) { snapping.stays_between(from, leg.to, moved, scale) }
-}
-
-pub proof fn snapping_passes_a_value_only_with_the_curve(
-  animation: Animation,
-  clock: Int,
-  pass: u64,
-  into_pass: Int,
-  index: Int,
-) {
-  spec time = forward_time(animation, pass, into_pass)
-
-  require is_moment(animation, clock, pass, into_pass), is_in_leg(animation.legs, time, index)
-  require animation.pixel_scale is not none
-
-  spec leg = animation.legs[index]
-  spec from = value_before(animation, index)
-  spec elapsed = timeline.fraction(time - time_before(animation.legs, index), leg)
-  spec value = animation.at(clock).value
-
-  claim if from == leg.to { value == from }
-  claim if is_beyond(value, leg.to, from) { leg.curve.progress(elapsed) > 1.0 }
-  claim if is_beyond(value, from, leg.to) { leg.curve.progress(elapsed) < 0.0 }
-
-  follows_its_leg(animation, clock, pass, into_pass, index)
-  every_answer_is_finite(leg.curve, elapsed)
-  if animation.pixel_scale is some(scale) {
-    snapping.passes_only_with_the_curve(from, leg.to, leg.curve.progress(elapsed), scale)
+  follows_its_leg(moment)
+  only_a_handle_overshoots(curve, moment.elapsed())
+  placing.stays_between(from, to, moment.progress())
+  if moment.animation.pixel_scale is some(scale) {
+    snapping.stays_between(from, to, moment.progress(), scale)
   }
 }
 
-// The second moment is the later in the leg's own time, which a backward pass rewinds.
-pub proof fn snapped_thing_never_steps_back(
-  animation: Animation,
-  clock: Int,
-  into_pass: Int,
-  other_clock: Int,
-  other_into_pass: Int,
-  pass: u64,
-  index: Int,
-) {
-  spec earlier = forward_time(animation, pass, into_pass)
-  spec later = forward_time(animation, pass, other_into_pass)
+pub proof fn snapping_passes_a_value_only_with_the_curve(moment: LegMoment) {
+  require moment.is_real(), moment.animation.pixel_scale is not none
 
-  require is_moment(animation, clock, pass, into_pass), is_in_leg(animation.legs, earlier, index)
-  require is_moment(animation, other_clock, pass, other_into_pass)
-  require is_in_leg(animation.legs, later, index), earlier <= later
+  spec from = moment.from()
+  spec to = moment.leg().to
 
-  spec leg = animation.legs[index]
+  claim if from == to { moment.value() == from }
+  claim if is_beyond(moment.value(), to, from) { moment.progress() > 1.0 }
+  claim if is_beyond(moment.value(), from, to) { moment.progress() < 0.0 }
 
-  require animation.pixel_scale is not none, are_gentle(leg.curve.y1, leg.curve.y2)
+  follows_its_leg(moment)
+  every_answer_is_finite(moment.leg().curve, moment.elapsed())
+  if moment.animation.pixel_scale is some(scale) {
+    snapping.passes_only_with_the_curve(from, to, moment.progress(), scale)
+  }
+}
 
-  spec from = value_before(animation, index)
-  spec before = animation.at(clock).value
-  spec after = animation.at(other_clock).value
+// The two moments are in order of the leg's own time, which a backward pass rewinds.
+pub proof fn snapped_thing_never_steps_back(earlier: LegMoment, later: LegMoment) {
+  require earlier.is_real(), later.is_real(), earlier.time() <= later.time()
+  require identical(earlier.animation, later.animation), earlier.index == later.index
 
-  claim from <= before <= after <= leg.to or leg.to <= after <= before <= from
+  spec from = earlier.from()
+  spec to = earlier.leg().to
+  spec curve = earlier.leg().curve
 
-  spec begin = time_before(animation.legs, index)
-  spec first = timeline.fraction(earlier - begin, leg)
-  spec second = timeline.fraction(later - begin, leg)
-  follows_its_leg(animation, clock, pass, into_pass, index)
-  follows_its_leg(animation, other_clock, pass, other_into_pass, index)
-  order.fraction_keeps_order(earlier - begin, later - begin, leg)
-  only_a_handle_overshoots(leg.curve, first)
-  only_a_handle_overshoots(leg.curve, second)
-  only_a_handle_turns_back(leg.curve, first, second)
-  if animation.pixel_scale is some(scale) {
-    order.never_steps_back(
-      from,
-      leg.to,
-      leg.curve.progress(first),
-      leg.curve.progress(second),
-      scale,
-    )
+  require earlier.animation.pixel_scale is not none, are_gentle(curve.y1, curve.y2)
+
+  claim from <= earlier.value() <= later.value() <= to
+    or to <= later.value() <= earlier.value() <= from
+
+  follows_its_leg(earlier)
+  follows_its_leg(later)
+  order.fraction_keeps_order(earlier.into_leg(), later.into_leg(), earlier.leg())
+  only_a_handle_overshoots(curve, earlier.elapsed())
+  only_a_handle_overshoots(curve, later.elapsed())
+  only_a_handle_turns_back(curve, earlier.elapsed(), later.elapsed())
+  if earlier.animation.pixel_scale is some(scale) {
+    order.never_steps_back(from, to, earlier.progress(), later.progress(), scale)
   }
 }
 
@@ -356,27 +358,21 @@ pub proof fn snapped_value_is_never_minus_zero(animation: Animation, clock: Int)
 
 // At any other moment, both are exactly on the same given value, by the laws above.
 pub proof fn snapping_moves_half_a_pixel_at_most(
+  moment: LegMoment,
   unsnapped: Animation,
-  scaled: Animation,
   scale: F32,
-  clock: Int,
-  pass: u64,
-  into_pass: Int,
-  index: Int,
 ) {
-  spec time = forward_time(scaled, pass, into_pass)
+  require moment.is_real(), differs_by_scale(unsnapped, moment.animation, scale)
 
-  require differs_by_scale(unsnapped, scaled, scale)
-  require is_moment(scaled, clock, pass, into_pass), is_in_leg(scaled.legs, time, index)
+  claim is_within_half_a_pixel(
+    moment.value(),
+    unsnapped.at(moment.clock).value,
+    moment.from(),
+    scale,
+  )
 
-  spec from = value_before(scaled, index)
-
-  claim is_within_half_a_pixel(scaled.at(clock).value, unsnapped.at(clock).value, from, scale)
-
-  spec leg = scaled.legs[index]
-  spec elapsed = timeline.fraction(time - time_before(scaled.legs, index), leg)
-  follows_its_leg(unsnapped, clock, pass, into_pass, index)
-  follows_its_leg(scaled, clock, pass, into_pass, index)
-  every_answer_is_finite(leg.curve, elapsed)
-  snapping.is_near(from, leg.to, leg.curve.progress(elapsed), scale)
+  follows_its_leg(moment)
+  follows_its_leg(LegMoment { ..moment, animation: unsnapped })
+  every_answer_is_finite(moment.leg().curve, moment.elapsed())
+  snapping.is_near(moment.from(), moment.leg().to, moment.progress(), scale)
 }
