@@ -10,6 +10,7 @@ import ./proofs/brackets
 import ./proofs/heights
 import ./proofs/order
 import ./proofs/placing
+import ./proofs/rising
 import ./proofs/snapping
 import ./timeline {
   duration, forward_time, fraction, has_ended, is_backward, is_in_leg, is_moment, last_value,
@@ -88,7 +89,7 @@ pub proof fn only_a_handle_turns_back(curve: Curve, earlier: F32, later: F32) {
 
   only_a_handle_overshoots(curve, earlier)
   only_a_handle_overshoots(curve, later)
-  brackets.height_keeps_order(curve, earlier, later)
+  rising.height_keeps_order(curve, earlier, later)
 }
 
 // The rest are about keyframed animations. A pass's number is a u64, since more can go by than an

@@ -1,7 +1,7 @@
 // How far the F32 arithmetic can be from the drawn curve, in the worst case of every rounding.
 
 import ../model { bisect, curve_x, curve_y, drawn }
-import ./brackets { is_narrow, nests }
+import ./brackets { are_neighbors, nests }
 
 pub proof fn height_is_near(y1: F32, y2: F32, t: F32, tallest: F32) {
   require y1.abs() <= tallest, y2.abs() <= tallest, 1.0 <= tallest <= 1e37, 0.0 <= t <= 1.0
@@ -16,7 +16,7 @@ proof fn time_is_near(x1: F32, x2: F32, t: F32) {
 }
 
 proof fn time_moves_slowly(x1: F32, x2: F32, from: F32, to: F32) {
-  require 0.0 <= x1 <= 1.0, 0.0 <= x2 <= 1.0, 0.0 <= from <= to <= 1.0, to - from <= 6e-8
+  require 0.0 <= x1 <= 1.0, 0.0 <= x2 <= 1.0, are_neighbors(from, to)
 
   claim (drawn(x1, x2, to) - drawn(x1, x2, from)).abs() <= 1e-6
 }
@@ -42,7 +42,6 @@ pub proof fn finds_the_time(
   middle = low + half_width
   prove low < middle < high
   if steps_left <= 0 {
-    prove is_narrow(low, middle, high)
     time_moves_slowly(x1, x2, low, middle)
     time_moves_slowly(x1, x2, middle, high)
     prove identical(bisect(x1, x2, elapsed, low, half_width, steps_left), middle)

@@ -1,33 +1,32 @@
+// Where the bisection can end up: strictly inside the curve, and never earlier for a later time.
+//
 // The prover takes the worst case of each rounding, which hides that a bracket's middle is exact.
 // But all curves share the same 2^24 - 1 brackets, so the compiler goes through every one, and the
-// proofs start from what it found. That takes some seconds, so only proved.stet imports this.
+// proofs start from what it found. That takes some seconds, so only proofs import this.
 
-import ../easing { Curve }
-import ../model { are_gentle, bisect, curve_y, parameter, step_count }
-import ./rising { are_neighbors }
+import ../model { bisect, parameter, step_count }
 
-// The last bracket reaches 2^-24 to each side of its middle.
-pub spec fn is_narrow(low: F32, middle: F32, high: F32) -> Bool {
-  middle - low <= 6e-8
-    and high - middle <= 6e-8
-    and are_neighbors(F64(low), F64(middle))
-    and are_neighbors(F64(middle), F64(high))
+// Whether u is 2^-24 further along the curve than t. That's about 5.96e-8.
+pub spec fn are_neighbors(t: F64, u: F64) -> Bool {
+  0.0 <= t <= 1.0 and 0.0 <= u <= 1.0 and 5.9e-8 <= u - t <= 6e-8
 }
 
-// Whether this bracket, and each that it divides into, has its middle strictly inside it.
+// Whether this bracket, and each that it divides into, has its middle strictly inside it. A last
+// bracket's middle is also a neighbor of both its ends.
 pub spec fn nests(low: F32, high: F32, half_width: F32, steps_left: Int) -> Bool {
   decreases steps_left
 
   middle = low + half_width
   low < middle < high
     and if steps_left <= 0 {
-      is_narrow(low, middle, high)
+      are_neighbors(low, middle) and are_neighbors(middle, high)
     } else {
       nests(low, middle, half_width * 0.5, steps_left - 1)
         and nests(middle, high, half_width * 0.5, steps_left - 1)
     }
 }
 
+// The survey has to run, which a spec function can't.
 // allow(deep-input): it goes one level deeper for each of the bisection's steps.
 fn check_nests(low: F32, high: F32, half_width: F32, steps_left: Int) -> Bool {
   decreases steps_left
@@ -35,13 +34,7 @@ fn check_nests(low: F32, high: F32, half_width: F32, steps_left: Int) -> Bool {
 
   t = low + half_width
   if not (low < t < high) { return false }
-  if steps_left <= 0 {
-    return t - low <= 6e-8
-      and high - t <= 6e-8
-      and check_neighbors(F64(low), F64(t))
-      and check_neighbors(F64(t), F64(high))
-  }
-
+  if steps_left <= 0 { return check_neighbors(low, t) and check_neighbors(t, high) }
   check_nests(low, t, half_width * 0.5, steps_left - 1)
     and check_nests(t, high, half_width * 0.5, steps_left - 1)
 }
@@ -128,44 +121,4 @@ pub proof fn parameter_keeps_order(x1: F32, x2: F32, earlier: F32, later: F32) {
   prove survey.passed
 
   keeps_order(x1, x2, earlier, later, 0.0, 1.0, 0.5, step_count)
-}
-
-// Heights keep their order across every last bracket, and so across all that hold those.
-proof fn rises_across(
-  curve: Curve,
-  earlier: F32,
-  later: F32,
-  low: F32,
-  high: F32,
-  half_width: F32,
-  steps_left: Int,
-) {
-  require are_gentle(curve.y1, curve.y2)
-  require earlier <= later, nests(low, high, half_width, steps_left)
-  decreases steps_left
-
-  spec first = bisect(curve.x1, curve.x2, earlier, low, half_width, steps_left)
-  spec second = bisect(curve.x1, curve.x2, later, low, half_width, steps_left)
-
-  claim height(curve, low) <= height(curve, first) <= height(curve, second) <= height(curve, high)
-
-  middle = low + half_width
-  if steps_left > 0 {
-    rises_across(curve, earlier, later, low, middle, half_width * 0.5, steps_left - 1)
-    rises_across(curve, earlier, later, middle, high, half_width * 0.5, steps_left - 1)
-  } else {
-    rising.never_falls(curve.y1, curve.y2, low, middle)
-    rising.never_falls(curve.y1, curve.y2, middle, high)
-  }
-}
-
-spec fn height(curve: Curve, t: F32) -> F32 { curve_y(curve.y1, curve.y2, t) }
-
-pub proof fn height_keeps_order(curve: Curve, earlier: F32, later: F32) {
-  require earlier <= later, are_gentle(curve.y1, curve.y2)
-
-  claim model.height_of(curve, earlier) <= model.height_of(curve, later)
-
-  all_nest()
-  rises_across(curve, earlier, later, 0.0, 1.0, 0.5, step_count)
 }
