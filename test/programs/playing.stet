@@ -6,13 +6,15 @@ import easing { Curve }
 import random
 import easing/keyframes { Animation, Leg, Pose }
 import ../keyframe_samples
+import ../timing { keep_best }
 
 const animation_count = 20_000
 const frame_count = 600
 const frame_duration = 16_667
-
-// Other scripts run beside this one, so each time is the best of many short ones, taken in turn.
 const rounds = 300
+
+// One call on a small batch is too quick for the clock, so each time is that of this many.
+const calls = 10
 
 fn main() -> u8 {
   var rng = random.new(1)
@@ -55,13 +57,13 @@ fn growth_fault() -> Text? {
   var poses = List.filled(few_legs.size, Pose {})
   var best = Times { alone: 1h, few_legs: 1h, many_legs: 1h, many_passes: 1h }
   for _ in 0..rounds {
-    keep_best(edit best.alone, () => {
+    keep_best(edit best.alone, calls, () => {
       for i, animation in few_legs { poses[i] = animation.at(0) }
     })
 
-    keep_best(edit best.few_legs, () => { _ = keyframes.play(few_legs, 0, edit poses) })
-    keep_best(edit best.many_legs, () => { _ = keyframes.play(many_legs, 0, edit poses) })
-    keep_best(edit best.many_passes, () => {
+    keep_best(edit best.few_legs, calls, () => { _ = keyframes.play(few_legs, 0, edit poses) })
+    keep_best(edit best.many_legs, calls, () => { _ = keyframes.play(many_legs, 0, edit poses) })
+    keep_best(edit best.many_passes, calls, () => {
       _ = keyframes.play(few_legs, Int.max_value(), edit poses)
     })
   }
@@ -80,11 +82,4 @@ fn spinners(leg_count: Size) -> List<Animation> {
   ease = Curve.new(0.25, 0.1, 0.25, 1.0)
   legs = List.filled_by(leg_count, i => Leg { duration: 1000, curve: ease, to: F32(i) })
   List.filled_by(100, _ => Animation.new(-rng.below(1000 * leg_count), 0.0, legs, :forever))
-}
-
-// A batch this small is too quick for the clock, so each time is that of ten calls.
-fn keep_best<E>(edit best: Duration, work: fn() fails E) fails E {
-  start = Clock.monotonic()
-  for _ in 0..10 { work() }
-  best = min(best, Clock.monotonic() - start)
 }

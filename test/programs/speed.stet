@@ -3,10 +3,13 @@
 
 import easing { Curve }
 import random
+import ../timing { keep_best }
 
 const animation_count = 20_000
 
-// Other scripts run beside this one, so each time is the best of many short ones, taken in turn.
+// A batch this large takes long enough to time one call.
+const calls = 1
+
 // A busy machine gets more rounds in which to show its best.
 const min_rounds = 300
 const max_rounds = 10_000
@@ -41,13 +44,17 @@ fn main() -> u8 {
   var progress = List.filled(animation_count, F32(0))
   var best = Times { plain: 1h, serial: 1h, parallel: 1h, mostly_landed: 1h }
   for round in 1..=max_rounds {
-    keep_best(edit best.plain, () => {
+    keep_best(edit best.plain, calls, () => {
       for i, curve in curves { progress[i] = curve.progress(busy[i]) }
     })
 
-    keep_best(edit best.serial, () => easing.evaluate(curves, busy, edit progress))
-    keep_best(edit best.parallel, () => easing.evaluate_in_parallel(curves, busy, edit progress))
-    keep_best(edit best.mostly_landed, () => easing.evaluate(curves, quiet, edit progress))
+    keep_best(edit best.serial, calls, () => easing.evaluate(curves, busy, edit progress))
+    keep_best(
+      edit best.parallel,
+      calls,
+      () => easing.evaluate_in_parallel(curves, busy, edit progress),
+    )
+    keep_best(edit best.mostly_landed, calls, () => easing.evaluate(curves, quiet, edit progress))
     if round >= min_rounds and fault(best) is none { break }
   }
 
@@ -55,10 +62,4 @@ fn main() -> u8 {
   problem = fault(best) else return 0
   Log.line("{problem}")
   1
-}
-
-fn keep_best<E>(edit best: Duration, work: fn() fails E) fails E {
-  start = Clock.monotonic()
-  work()
-  best = min(best, Clock.monotonic() - start)
 }

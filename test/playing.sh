@@ -1,0 +1,3 @@
+#!/bin/sh
+# Checks the answers and the speed of `play`.
+exec sh test/programs/run.sh playing
