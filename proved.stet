@@ -87,6 +87,7 @@ pub proof fn only_a_handle_turns_back(curve: Curve, earlier: F32, later: F32) {
 
   claim curve.progress(earlier) <= curve.progress(later)
 
+  // One that's moving is between those that are waiting on 0 and those that landed on 1.
   only_a_handle_overshoots(curve, earlier)
   only_a_handle_overshoots(curve, later)
   rising.height_keeps_order(curve, earlier, later)
@@ -248,8 +249,6 @@ pub proof fn every_value_is_finite(animation: Animation, clock: Int) {
   } else {
     pass = u64((clock - animation.start) / length)
     into_pass = (clock - animation.start) % length
-    prove if animation.passes is :times(count) { pass < count }
-    prove is_moment(animation, clock, pass, into_pass)
     time = forward_time(animation, pass, into_pass)
     if time == length {
       backward_pass_opens_on_the_last_value(animation, clock, pass)

@@ -27,7 +27,7 @@ proof fn size_is_near(a: F64, b: F64) {
   claim a.abs() <= 1.000001 * (distance(a, b) + b.abs()) + 1e-12
 }
 
-pub proof fn between_is_nearer(value: F64, far: F64, target: F64) {
+proof fn between_is_nearer(value: F64, far: F64, target: F64) {
   require far.abs() <= 1e43, target.abs() <= 1e43, target <= value <= far or far <= value <= target
 
   claim distance(value, target) <= distance(far, target)
@@ -45,7 +45,6 @@ proof fn narrowing_is_near(wide: F64) {
   claim if F32(wide) < F32.min_value() { wide <= F64(F32.min_value()) }
 }
 
-// A number that's too large for an F32 stops at the largest, which is nearer to any finite target.
 pub proof fn narrowing_adds_little(wide: F64, target: F32) {
   require wide.abs() <= 1e43, target.is_finite()
 
@@ -56,9 +55,11 @@ pub proof fn narrowing_adds_little(wide: F64, target: F32) {
 
   narrowing_is_near(wide)
   if F32(wide).is_finite() {
+    // The distance grows by the rounding at most.
     triangle(narrow, wide, F64(target))
     size_is_near(wide, F64(target))
   } else {
+    // A number that's too large stops at the largest F32, which is nearer to any finite target.
     between_is_nearer(narrow, wide, F64(target))
   }
 }

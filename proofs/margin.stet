@@ -40,6 +40,8 @@ proof fn end_is_rounded(from: F32, to: F32) {
   claim is_rounded_sum(to, from, to - from) by { cases to - from >= 0.0 }
 }
 
+// This is `distances.triangle`'s bound, on plain numbers, where the prover can see that it's
+// linear.
 proof fn errors_add_up(pixel_error: F64, sum_error: F64, size: F64, target: F64, half_pixel: F64) {
   require 0.0 <= target <= size <= 1e39, 0.0 <= half_pixel <= 2.1
   require 0.0 <= pixel_error <= half_pixel + 4e-12 * (2.0 * size + 1.0 + 1.0)
@@ -49,6 +51,7 @@ proof fn errors_add_up(pixel_error: F64, sum_error: F64, size: F64, target: F64,
     <= 1.000000001 * half_pixel + 5.98e-8 * size + 1e-10
 }
 
+// While the pixel is still an F64, only the unsnapped value has been rounded to an F32.
 proof fn wide_pixel_is_near(from: F32, step: F32, unsnapped: F32, scale: F32) {
   require is_in_range(from), step.is_finite(), unsnapped.is_finite(), is_pixel_scale(scale)
   require is_rounded_sum(unsnapped, from, step)
@@ -73,6 +76,7 @@ proof fn wide_pixel_is_near(from: F32, step: F32, unsnapped: F32, scale: F32) {
   distances.triangle(wide, sum, F64(unsnapped))
 }
 
+// The margin is in device pixels, and the bounds so far are in the animation's own units.
 proof fn scaling_keeps_the_margin(gap: F64, size: F64, scale: F64) {
   require 0.25 <= scale <= 16.0, 0.0 <= gap <= 1e45, 0.0 <= size <= 1e40
   require gap <= 1.0000001 * (0.5 / scale) + 5.99e-8 * size + 2e-10
@@ -80,6 +84,7 @@ proof fn scaling_keeps_the_margin(gap: F64, size: F64, scale: F64) {
   claim gap * scale <= 0.5 + 6e-8 * (size * scale + 1.0)
 }
 
+// Rounding the pixel to an F32 counts the unsnapped value's size a second time.
 proof fn narrow_pixel_is_near(wide: F64, unsnapped: F32, from: F32, scale: F32) {
   require is_in_range(from), unsnapped.is_finite(), is_pixel_scale(scale), wide.abs() <= 1e43
   require distance(wide, F64(unsnapped))

@@ -32,8 +32,6 @@ proof fn dividing_keeps_order(less: F64, more: F64, scale: F64) {
   require -1e42 <= less <= more <= 1e42, 0.25 <= scale <= 16.0
 
   claim F32(less / scale) <= F32(more / scale)
-
-  prove less / scale <= more / scale
 }
 
 proof fn rest_keeps_order(beginning: F64, whole: F64, less: F64, more: F64) {
@@ -51,6 +49,8 @@ proof fn sum_keeps_order(beginning: F64, less: F64, more: F64) {
   (low, high) = (beginning - whole + 0.5 + less, beginning - whole + 0.5 + more)
   rounding.whole_part_is_near(beginning)
   rest_keeps_order(beginning, whole, less, more)
+
+  // Both are small enough for the prover to follow their floors.
   rounding.rest_is_bounded(beginning, whole, less)
   rounding.rest_is_bounded(beginning, whole, more)
   whole_part_keeps_order(low, high)
@@ -70,13 +70,6 @@ proof fn pixel_keeps_order(from: F32, less: F32, more: F32, scale: F32) {
   dividing_keeps_order(rounded_sum(beginning, low), rounded_sum(beginning, high), F64(scale))
 }
 
-proof fn steps_keep_order(distance: F32, less: F32, more: F32) {
-  require distance.abs() <= 2.1e36, 0.0 <= less <= more <= 1.0
-
-  claim if distance >= 0.0 { -3e36 <= less * distance <= more * distance <= 3e36 }
-  claim if distance <= 0.0 { -3e36 <= more * distance <= less * distance <= 3e36 }
-}
-
 pub proof fn never_steps_back(from: F32, to: F32, less: F32, more: F32, scale: F32) {
   require can_snap(from, to, less, scale), 0.0 <= less <= more <= 1.0
 
@@ -85,7 +78,6 @@ pub proof fn never_steps_back(from: F32, to: F32, less: F32, more: F32, scale: F
 
   claim from <= before <= after <= to or to <= after <= before <= from
 
-  steps_keep_order(to - from, less, more)
   if from <= to {
     pixel_keeps_order(from, less * (to - from), more * (to - from), scale)
   } else {

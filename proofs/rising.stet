@@ -41,8 +41,6 @@ proof fn cube_rises(a: F64, b: F64) {
   require a.abs() <= 1.0, b.abs() <= 1.0
 
   claim cube_slope(a, b) >= 0.5 * a * a - 1e-14
-
-  prove (a + b) * (a + b) >= 0.0 and b * b >= 0.0
 }
 
 proof fn rises_at_first(y1: F64, y2: F64, t: F64, u: F64) {
@@ -90,6 +88,7 @@ proof fn is_not_flat_elsewhere(y1: F64, y2: F64, t: F64, u: F64) {
 
   claim is_at_first(t) or is_midway(t) or is_at_last(t) or slope(y1, y2, t, u) >= clear_slope
 
+  // These are the two stretches between those three.
   prove if 0.05 <= t <= 0.45 { slope(y1, y2, t, u) >= clear_slope } by { prove 0.05 <= u <= 0.46 }
   prove if 0.55 <= t <= 0.95 { slope(y1, y2, t, u) >= clear_slope } by { prove 0.55 <= u <= 0.96 }
 }
@@ -149,7 +148,6 @@ proof fn rounds_to_a_half(y1: F32, y2: F32, t: F32) {
   prove 0.49999999 <= wide_y(F64(y1), F64(y2), F64(t)) <= 0.500000028
 }
 
-// The F32 before 1 is 6e-8 below it, and the height lacks less than half of that.
 proof fn rounds_to_one(y1: F64, y2: F64, t: F64) {
   require are_gentle(y1, y2), y2 >= 1.0 - 2.1e-6, 0.998 <= t <= 1.0, (1.0 - y1) * (1.0 - t) <= 1e-6
 
@@ -158,7 +156,15 @@ proof fn rounds_to_one(y1: F64, y2: F64, t: F64) {
   s = 1.0 - t
   lack = 3.0 * ((1.0 - y1) * s) * s * t + 3.0 * (1.0 - y2) * s * t * t + s * s * s
   prove (1.0 - wide_y(y1, y2, t) - lack).abs() <= 1e-13
+
+  // The F32 before 1 is 6e-8 below it, and the height lacks less than half of that.
   prove 0.0 <= lack <= 2.8e-8
+}
+
+proof fn rounding_keeps_order(y1: F32, y2: F32, t: F32, u: F32) {
+  require wide_y(y1, y2, t) <= wide_y(y1, y2, u)
+
+  claim curve_y(y1, y2, t) <= curve_y(y1, y2, u)
 }
 
 proof fn never_falls(y1: F32, y2: F32, t: F32, u: F32) {
@@ -169,14 +175,17 @@ proof fn never_falls(y1: F32, y2: F32, t: F32, u: F32) {
   is_not_flat_elsewhere(y1, y2, t, u)
   if is_at_first(t) {
     rises_at_first(y1, y2, t, u)
+    rounding_keeps_order(y1, y2, t, u)
   } else if slope(y1, y2, t, u) >= clear_slope {
     rises_unless_flat(y1, y2, t, u)
+    rounding_keeps_order(y1, y2, t, u)
   } else if is_at_last(t) {
     is_flat_at_one(y1, y2, t, u)
     rounds_to_one(y1, y2, t)
     rounds_to_one(y1, y2, u)
   } else if slope(y1, y2, t, u) >= clear_slope_midway {
     rises_midway_unless_flat(y1, y2, t, u)
+    rounding_keeps_order(y1, y2, t, u)
   } else {
     is_flat_at_a_half(y1, y2, t, u)
     rounds_to_a_half(y1, y2, t)
@@ -208,6 +217,7 @@ proof fn rises_across(
     rises_across(curve, earlier, later, low, middle, half_width * 0.5, steps_left - 1)
     rises_across(curve, earlier, later, middle, high, half_width * 0.5, steps_left - 1)
   } else {
+    // A last bracket is two steps wide.
     never_falls(curve.y1, curve.y2, low, middle)
     never_falls(curve.y1, curve.y2, middle, high)
   }

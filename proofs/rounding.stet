@@ -60,13 +60,6 @@ pub spec fn are_bounded(from: F64, step: F64, scale: F64, size: F64) -> Bool {
 // A scale is at most 16, and this leaves room for rounding the product.
 spec fn size_in_pixels(size: F64) -> F64 { 17.0 * size + 1.0 }
 
-proof fn products_are_bounded(from: F64, step: F64, scale: F64, size: F64) {
-  require are_bounded(from, step, scale, size)
-
-  claim (from * scale).abs() <= size_in_pixels(size)
-    and (step * scale).abs() <= size_in_pixels(size)
-}
-
 proof fn pixels_are_bounded(pixels: F64, from: F64, step: F64, scale: F64, size: F64) {
   require are_bounded(from, step, scale, size), pixels.abs() <= 1e42
   require (pixels - from * scale - step * scale).abs() <= 0.5 + 2e-14 * (size_in_pixels(size) + 1.0)
@@ -108,7 +101,6 @@ pub proof fn pixel_is_near_the_sum(from: F64, step: F64, scale: F64, size: F64) 
   claim (pixels / scale).abs() <= 1e43
 
   miss = pixels - from * scale - step * scale
-  products_are_bounded(from, step, scale, size)
   sum_is_near(from * scale, step * scale, size_in_pixels(size))
   pixels_are_bounded(pixels, from, step, scale, size)
   division_distributes(pixels, from, step, scale, size)

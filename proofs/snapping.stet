@@ -2,7 +2,6 @@
 
 import ../pixel_rules { is_beyond, is_within_half_a_pixel, nearest_pixel, overflows, snapped }
 import ../timeline { is_in_range, is_pixel_scale, placed, stopped }
-import ./distances
 import ./margin
 import ./placing
 
@@ -37,6 +36,8 @@ pub proof fn stays_between(from: F32, to: F32, moved: F32, scale: F32) {
   claim from <= value <= to or to <= value <= from
 
   is_finite(from, to, moved, scale)
+
+  // The curve is past neither value, so nor is the thing.
   passes_only_with_the_curve(from, to, moved, scale)
 }
 
@@ -72,6 +73,7 @@ pub proof fn is_near(from: F32, to: F32, moved: F32, scale: F32) {
 
   claim is_within_half_a_pixel(value, unsnapped, from, scale)
 
+  // A thing that isn't on its pixel has stopped short of it, at one of its leg's values.
   placing.is_finite(from, to, moved)
   if from == to or overflows(from, to, moved) {
     same_value_is_near(value, unsnapped, from, scale)
