@@ -1,12 +1,54 @@
 # easing
-Evaluates hand-shaped cubic timing curves, the same as CSS's `cubic-bezier`, for thousands of animations at once. Give it each animation's curve and elapsed fraction, and it says how far each has moved. It finds where each time falls on its curve by 23 steps of bisection in F32, with one animation in each vector lane, and works out the height there in F64. Those that are waiting or have landed are left out of the lanes, wherever that saves time.
+This package is for interface toolkits that animate thousands of things at once. Each animation follows a timing curve that a designer has shaped, the same kind as CSS's `cubic-bezier`, and the package works out where all of them should be in a frame.
 
-It can also play whole animations, with their delays, keyframes and repeats, from one reading of a clock, and snap them to device pixels.
+You can use it in two ways. If you keep time yourself, [give it each animation's elapsed fraction](#evaluating-fractions), and it says how far each has moved. Or [let it play whole animations](#playing-from-a-clock) from one reading of a clock, with their delays, keyframes and repeats, and snap them to the screen's pixels if you like.
 
-Add it to a project with `stet add PATH_TO_THIS_FOLDER ui/easing`.
+## Getting started
+In your own Stet project, add the package:
+
+    stet add PATH_TO_THIS_FOLDER ui/easing
+
+Each example below is a whole program. Save one as src/main.stet, and run it with `stet run`. Use `stet build` for anything that you time, since only an optimized build is fast.
+
+## Evaluating fractions
+An animation's *elapsed fraction* is the share of its time that has gone by. Its *progress* is the share of its distance that it has moved, which is 0 at its beginning and 1 at its end. A curve turns the first into the second.
+
+A curve is shaped by two *handles*, at (x1, y1) and (x2, y2). A handle's x is a time from 0 to 1, and its y is its *height*. A height outside 0 to 1 can take the progress below 0 or above 1 on the way, which is called *overshooting*.
+
+```stet
+import ui/easing { Curve }
+
+fn main() {
+  ease = Curve.new(0.25, 0.1, 0.25, 1.0)
+  bouncy = Curve.new(0.34, 1.56, 0.64, 1.0)
+
+  // Each list has an item for each animation. Keep them from frame to frame.
+  curves: List<Curve> = [ease, bouncy, bouncy]
+  elapsed: List<F32> = [0.5, 0.5, 1.0]
+  var progress = List.filled(curves.size, F32(0))
+
+  // With many thousands of animations and some idle cores, `evaluate_in_parallel` is faster.
+  easing.evaluate(curves, elapsed, edit progress)
+  for moved in progress { Console.print(moved.to_fixed(3)) }  // 0.802, 1.087 and 1.000
+}
+```
+
+Halfway through its time, the first animation has moved four fifths of the way, and the second has overshot its end. The third has landed.
+
+| Call | What it does |
+|-|-|
+| `Curve.new(x1, y1, x2, y2)` | Makes a curve from its two handles. It fails with a `CurveError` if an x is outside 0 to 1, or a number isn't finite. A y outside 0 to 1 is how a curve overshoots. |
+| `evaluate(curves, elapsed, edit progress)` | Fills in `progress`, which is exactly 0 for a fraction of 0 or less, and exactly 1 for 1 or more. If a fraction is NaN, it fails with `NotANumber { index }` and writes nothing. Lists of different sizes are a panic. |
+| `evaluate_in_parallel(curves, elapsed, edit progress)` | Does the same, and shares a batch of over 2,560 among the idle cores. It may start threads, and so may allocate. |
+| `curve.progress(elapsed)` | Gives the same answer for one animation, by the *plain version*, which uses no vector code. A NaN is a panic. |
+
+### Placing something
+Say that a thing goes from the value `from` to the value `to`, and that its progress is `moved`.
+
+To place something, use `if moved == 1.0 { to } else { from + moved * (to - from) }`. That lands exactly on `to`, never steps back as `moved` grows, and keeps a thing still if `from` is `to`. Shorter formulas lose one of those to rounding. Give an animation that has no duration a fraction of 1, since 0 / 0 is NaN.
 
 ## Playing from a clock
-Describe each animation once, and call `play` for each frame. Times are whole microseconds, and the clock may read any Int.
+A keyframed animation has a first value, and then some *legs*, each of which goes to another value along a curve of its own. Describe each animation once, and call `play` for each frame. That gives each one's *pose*, which is its value and whether it's waiting, playing or finished. Times are whole microseconds, and the clock may read any Int.
 
 ```stet
 import ui/easing { Curve }
@@ -49,7 +91,7 @@ fn main() {
 A pose depends only on the animation and the clock, so you can skip frames or scrub backward.
 - Before its start, an animation is `:waiting` on the value that its first pass begins from. From the instant its last pass ends, it's `:finished` on the value that pass ends on. Otherwise it's `:playing`.
 - The instant between two passes belongs to the later. Going forward, so does the instant between two legs, so a leg of no duration is a jump.
-- A value is placed between its leg's two values by the formula below. An overshoot stops at the largest finite F32, with its sign.
+- A value is placed between its leg's two values by the formula in [Placing something](#placing-something). An overshoot stops at the largest finite F32, with its sign.
 - A backward pass is the forward one rewound, curves included. It opens on the last value, and then shows what a forward pass shows that long before its end. **So a closing jump shows at that instant,** even if forward passes that repeat never show it. Leave it off a sprite that may be played backward.
 
 A refusal is the first of these that applies. An index is that of the first leg with the fault, counting from 0.
@@ -88,36 +130,6 @@ fn main() {
 - A scale changes no state, and nothing about when the next frame is needed.
 - **Give it values that are on pixels, if it should be sharp at rest.** It still waits exactly on its beginning, rests exactly on its end, and is exactly on a given value where legs meet. It goes past a leg's end only while its progress is above 1, and behind its beginning only while that's below 0. At other times it shows the leg's value in place of a pixel that's beyond it. So at a scale of 1, a slide from 0.3 to 10.7 shows 0.3, 1, 2 and so on to 10, and then 10.7.
 
-## Evaluating fractions
-Use these calls if you work out each elapsed fraction yourself.
-
-```stet
-import ui/easing { Curve }
-
-fn main() {
-  ease = Curve.new(0.25, 0.1, 0.25, 1.0)
-  bouncy = Curve.new(0.34, 1.56, 0.64, 1.0)
-
-  // Each list has an item for each animation. Keep them from frame to frame.
-  curves: List<Curve> = [ease, bouncy, bouncy]
-  elapsed: List<F32> = [0.5, 0.5, 1.0]
-  var progress = List.filled(curves.size, F32(0))
-
-  // With many thousands of animations and some idle cores, `evaluate_in_parallel` is faster.
-  easing.evaluate(curves, elapsed, edit progress)
-  for moved in progress { Console.print(moved.to_fixed(3)) }  // 0.802, 1.087 and 1.000
-}
-```
-
-| Call | What it does |
-|-|-|
-| `Curve.new(x1, y1, x2, y2)` | Makes a curve from its two handles. It fails with a `CurveError` if an x is outside 0 to 1, or a number isn't finite. A y outside 0 to 1 is how a curve overshoots. |
-| `evaluate(curves, elapsed, edit progress)` | Fills in `progress`, which is exactly 0 for a fraction of 0 or less, and exactly 1 for 1 or more. If a fraction is NaN, it fails with `NotANumber { index }` and writes nothing. Lists of different sizes are a panic. |
-| `evaluate_in_parallel(curves, elapsed, edit progress)` | Does the same, and shares a batch of over 2,560 among the idle cores. It may start threads, and so may allocate. |
-| `curve.progress(elapsed)` | Gives the same answer for one animation, by the plain version. A NaN is a panic. |
-
-To place something, use `if moved == 1.0 { to } else { from + moved * (to - from) }`. That lands exactly on `to`, never steps back as `moved` grows, and keeps a thing still if `from` is `to`. Shorter formulas lose one of those to rounding. Give an animation that has no duration a fraction of 1, since 0 / 0 is NaN.
-
 ## The demo
 It draws three animations in the terminal, and then times 20,000 over 600 frames. It does both from fractions, and then with keyframes and a clock.
 
@@ -126,23 +138,27 @@ It draws three animations in the terminal, and then times 20,000 over 600 frames
 ## Speed
     stet build bench/main.stet -o tmp/bench && tmp/bench parallel typical 20000 50
 
-That plays 20,000 animations over 600 frames, 50 times, with about two thirds of them moving. These times are for one frame on a four-core Xeon (Emerald Rapids). The whole frame includes the caller's working out each fraction and reading each answer. They were taken with heights in F32, and working those out in F64 adds up to a tenth.
+That plays 20,000 animations over 600 frames, 50 times, with about two thirds of them moving. Write `serial` in place of `parallel` to time `evaluate`. These times are for one frame on a four-core Xeon (Emerald Rapids), and each is the median of five runs. The whole frame includes the caller's working out each fraction and reading each answer.
 
 | Call | In the call | Whole frame | Whole frame without AVX-512 | Peak memory of a program that uses only that call |
 |-|-|-|-|-|
-| `evaluate` | 45 µs | 52 µs | 86 µs | 0.9 MB |
-| `evaluate_in_parallel` | 19 µs | 35 µs | 44 µs | 2.2 MB |
+| `evaluate` | 48 µs | 55 µs | 92 µs | 0.8 MB |
+| `evaluate_in_parallel` | 22 µs | 38 µs | 52 µs | 1.9 MB |
 
-- `evaluate` takes 58 µs if every animation is moving, and 19 µs if a twentieth are. A batch of a few takes 0.4 µs.
-- `evaluate_in_parallel` uses more processor time in all, and gains nothing over the whole frame if few animations are moving. It also gains less if its threads sleep between frames: with a pause of 4 ms, it saved a fifth of the call. If other programs keep every core busy, it can be slower than `evaluate`.
-- `play` takes about 0.4 ms a frame for the demo's 20,000 animations of eight legs. It finds a pass by division and a leg by binary search, so the passes gone by cost nothing, and more legs cost little. Snapping them all adds about a quarter.
-- A development build has no vector instructions, and is far slower.
-- JavaScript has none either, so build for Wasm instead. Under node, 20,000 moving animations take about 15 ms a frame as JavaScript, which is slower than a loop over `curve.progress`, and 0.2 ms as Wasm.
+- `evaluate` takes 63 µs if every animation is moving, and 19 µs if a twentieth are. A batch of four takes 0.3 µs.
+- `evaluate_in_parallel` uses more processor time in all, and gains nothing over the whole frame if few animations are moving. It also gains less if its threads sleep between frames: with a pause of 4 ms, it saved under a tenth of the call. If other programs keep every core busy, it can be slower than `evaluate`.
+- `play` takes about 0.4 ms a frame for the demo's 20,000 animations of eight legs. It finds a pass by division and a leg by binary search, so the passes gone by cost nothing, and more legs cost little. Snapping them all adds about a fifth.
+- A development build has no vector instructions, and is far slower. JavaScript has none either, so for a browser or node, build for Wasm instead.
+
+## How it works
+To find an animation's progress, the package first has to find where on the curve its time falls. It does that by 23 steps of bisection in F32, each of which halves a bracket around that place, and then works out the curve's height there in F64. A batch call bisects many curves together, with one animation in each vector lane. Those that are waiting or have landed are left out of the lanes, wherever that saves time.
 
 ## Accuracy
 The true curve passes within a millionth of each answer, both in time and in height. If a handle is taller than 1, the margin in height grows in proportion. Where a curve is vertical, a millionth of the time can be a visible distance: `(1, 0, 0, 1)` gives 0.498 at its midpoint, where the true height is 0.5.
 
 ## What's proved
+The compiler proves these for every input.
+
 Of `Curve.new`:
 - It accepts exactly the curves whose numbers are finite and whose handles are inside the time span, and keeps their numbers unchanged. No other curve can exist.
 - A refusal names a handle that has that fault. If both are at fault, it names the first.
@@ -167,13 +183,13 @@ Of `play`, given lists of the same size:
 - It always ends, and never panics, whatever the clock reads. The same goes for `animation.at`.
 
 Of every pose of `animation.at`, and so of `play` (proved.stet):
-- Its state and value follow the rules in "Playing from a clock", at every reading of the clock. Snapping is proved to follow a rounding formula. That the formula picks the nearest pixel is only tested.
+- Its state and value follow the rules in "Playing from a clock", at every reading of the clock. Snapping is proved to follow a rounding formula. That the formula lands on a whole pixel is only tested.
 - It waits exactly on its beginning, rests exactly on its end, and is exactly on one of its given values wherever legs meet. A pixel scale doesn't snap those values, and only turns -0 into 0.
 - It never drifts. Shifting its start and the clock equally, or going to the same moment of another pass in the same direction, gives the same bits.
 - Its value is finite.
 - Its value is between its leg's two values if both handles' heights are from 0 to 1. The proof leaves out two values that differ, but by less than 10^-30.
 - With a pixel scale, it has the state that it would have had with none, and its value is never -0.
-- With a pixel scale, it's within half a device pixel of where it would have been, apart from the margin for rounding that's given above.
+- With a pixel scale, it's within half a device pixel of where it would have been, apart from the margin for rounding in "Snapping to device pixels".
 - With a pixel scale, it never steps back within a leg if both handles' heights are from 0 to 1.
 - With a pixel scale, a leg whose two values are the same shows that value. Any other is past its end only while its progress is above 1, and behind its beginning only while that's below 0.
 
@@ -190,13 +206,29 @@ The compiler also checks that no batch call uses the plain version, that `play` 
 Lists of different sizes are a panic, and so is a NaN that's given to `curve.progress`.
 
 ## What's only tested
+Tests check these on many inputs, but nothing proves them.
+
 - The tighter accuracy above, of a millionth, and any accuracy for handles taller than 10^37.
 - That the real vector instructions and threads give the proved answers. That's tested on 12 million answers for each batch call, from each of two optimized builds, with and without AVX-512, and on no processor but x86-64.
 - Speed, in the same two builds. Twenty thousand animations over 600 frames take under five seconds. `evaluate` and `evaluate_in_parallel` are each at least twice as fast as a loop over `curve.progress`, and `evaluate` saves at least a third of its time when a twentieth are moving.
 - The speed of `play`, in those builds. With eight legs each, the same load takes under five seconds, snapped or not. With no scale, it's at least twice as fast as a loop over `animation.at`, 16,384 legs take at most 16 times as long as eight, and the latest reading of the clock at most three times as long as the first pass.
 - That the formula for placing something never steps back as `moved` grows, with ends of up to about 10^36, and that it stays between two ends that differ by less than 10^-30.
 - That snapped things which are a whole number of pixels apart stay that far apart.
-- That the rounding formula for snapping sends every exact tie to the higher, mistakes nothing else for a tie, and gives the nearest F32.
+- That the rounding formula for snapping lands on a whole pixel, as the nearest F32. That's the nearest pixel, except that a value within rounding of halfway may go either way.
 - The wording of the failures.
 
 Nothing checks that `evaluate_in_parallel` is faster than `evaluate`, since that depends on having idle cores.
+
+## Working on the package
+Run `stet test` as you edit. A change has to pass `stet prove --thorough` and `stet test --thorough --scripts`, and keep the rules in NOTES.md.
+
+| Files | What they hold |
+|-|-|
+| easing.stet, keyframes.stet | These are all that a caller can import. |
+| plain.stet | This is the plain version, which defines every answer. |
+| vector.stet, packing.stet, bisection.stet | These divide a batch into blocks, fill each with the animations that are moving, and bisect them together. |
+| pixels.stet | This snaps a value to a device pixel. |
+| model.stet, timeline.stet, pixel_rules.stet | These give the rules for curves, keyframes and snapping, in the words of the proofs. They share no code with what they check. |
+| proved.stet, proofs/ | The first states the laws that every answer keeps, and the second has the lemmas behind them. |
+| NAME.tests | Each tests the module beside it. |
+| test/ | This has the tests of refusals, the clock and snapping, with their slow model and samples. Its scripts run the demo and test/programs/ in optimized builds. |
